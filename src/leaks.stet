@@ -1,0 +1,75 @@
+// Finds the inputs that use hindsight, and the extra lag that each one needs.
+part proofs/leaks
+
+import ./calendar { Day }
+import ./timing { Known, Step, StepId, exists }
+
+pub data Leak {
+  extra_lag: Int,      // In days.
+  worst_day: Day,      // A forecast day that needs all of that lag.
+  leaking_days: Size,  // How many of the forecast days it leaks on.
+}
+
+// Whether an input that's lagged by some days is there for every forecast. A forecast that's made
+// on one day reads its inputs' values for the day that's `horizon` days later.
+pub spec fn is_safe(steps: [Step], input: Int, lag: Int, horizon: Int, days: [Day]) -> Bool {
+  every today in days { exists(steps, input, today + horizon - lag, today) }
+}
+
+pub spec fn is_right(finding: Leak?, steps: [Step], input: Int, horizon: Int, days: [Day]) -> Bool {
+  leak = finding else return is_safe(steps, input, 0, horizon, days)
+  leak.extra_lag > 0
+    and is_safe(steps, input, leak.extra_lag, horizon, days)
+    and days.has(leak.worst_day)
+    and not exists(steps, input, leak.worst_day + horizon - (leak.extra_lag - 1), leak.worst_day)
+}
+
+// Returns each input's leak, or none if it's safe on all of the forecast days.
+pub fn find(steps: [Step], inputs: [StepId], horizon: Size, days: [Day]) -> List<Leak?> {
+  claim result.size == inputs.size
+  claim every at in 0..inputs.size { is_right(result[at], steps, inputs[at], horizon, days) }
+
+  var findings = List<Leak?>.filled(inputs.size, none)
+  for done, today in days {
+    invariant findings.size == inputs.size
+    invariant every at in 0..inputs.size {
+      is_right(findings[at], steps, inputs[at], horizon, days[..done])
+    }
+
+    known = timing.known_on(steps, today)
+    for at, input in inputs {
+      invariant findings.size == inputs.size
+      invariant every other in 0..at {
+        is_right(findings[other], steps, inputs[other], horizon, days[..done + 1])
+      }
+
+      invariant every other in at..inputs.size {
+        is_right(findings[other], steps, inputs[other], horizon, days[..done])
+      }
+
+      lag = lag_needed(known[input], today + horizon)
+      finding = with_day(findings[at], today, lag)
+      proof one_more_day(findings[at], finding, lag, steps, input, horizon, days, done)
+      findings[at] = finding
+    }
+  }
+
+  findings
+}
+
+fn lag_needed(known: Known, day: Day) -> Int {
+  :through(newest) = known else return 0
+  max(day - newest, 0)
+}
+
+// Adds one more forecast day to a finding.
+fn with_day(finding: Leak?, today: Day, lag: Int) -> Leak? {
+  if lag == 0 { return finding }
+  leak = finding else return Leak { extra_lag: lag, worst_day: today, leaking_days: 1 }
+  leaking_days = leak.leaking_days + 1
+  if lag > leak.extra_lag {
+    return Leak { extra_lag: lag, worst_day: today, leaking_days }
+  }
+
+  Leak { ..leak, leaking_days }
+}

@@ -1,0 +1,49 @@
+part of leaks
+
+spec fn lag_of(finding: Leak?) -> Int { finding?.extra_lag else 0 }
+
+proof fn more_lag_is_safe(
+  steps: [Step],
+  input: Int,
+  lag: Int,
+  more: Int,
+  horizon: Int,
+  days: [Day],
+) {
+  require lag <= more and is_safe(steps, input, lag, horizon, days)
+  claim is_safe(steps, input, more, horizon, days)
+
+  prove every today in days { exists(steps, input, today + horizon - more, today) } by {
+    timing.older_exists(steps, input, today + horizon - more, today + horizon - lag, today)
+  }
+}
+
+// Keeping the larger of two lags keeps a finding right when days[done] is added.
+proof fn one_more_day(
+  before: Leak?,
+  after: Leak?,
+  lag: Int,
+  steps: [Step],
+  input: Int,
+  horizon: Int,
+  days: [Day],
+  done: Int,
+) {
+  require 0 <= done < days.size and lag >= 0
+  require is_right(before, steps, input, horizon, days[..done])
+  require exists(steps, input, days[done] + horizon - lag, days[done])
+  require lag == 0 or not exists(steps, input, days[done] + horizon - (lag - 1), days[done])
+  require lag_of(after) == max(lag_of(before), lag)
+  require after?.worst_day
+    == if lag > lag_of(before) { some(days[done]) } else { before?.worst_day }
+  claim is_right(after, steps, input, horizon, days[..done + 1])
+
+  more_lag_is_safe(steps, input, lag_of(before), lag_of(after), horizon, days[..done])
+  timing.older_exists(
+    steps,
+    input,
+    days[done] + horizon - lag_of(after),
+    days[done] + horizon - lag,
+    days[done],
+  )
+}

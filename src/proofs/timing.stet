@@ -1,0 +1,166 @@
+part of timing
+
+// Whether a step is built only from constants and from sources that are known in advance.
+pub spec fn is_timeless(steps: [Step], id: Int) -> Bool {
+  decreases max(id, 0)
+
+  if not 0 <= id < steps.size { return false }
+  match steps[id] {
+    :constant | :source(:in_advance) => true
+    :source(_) | :whole_month(_) => false
+    :window(of, _) | :months_ago(of, _) | :month_to_date(of) =>
+      0 <= of < id and is_timeless(steps, of)
+    :combine(left, right) =>
+      0 <= left < id and 0 <= right < id and is_timeless(steps, left) and is_timeless(steps, right)
+  }
+}
+
+// What `known_on` keeps true of each step. It names only the edge of what's known, since a claim
+// about every Int wouldn't cover the days that a shift carries out of an Int's range.
+spec fn marks_edge(known: Known, steps: [Step], id: Int, today: Int) -> Bool {
+  match known {
+    :through(newest) =>
+      exists(steps, id, newest, today) and not exists(steps, id, newest + 1, today)
+    :every_day => is_timeless(steps, id)
+  }
+}
+
+proof fn timeless_exists(steps: [Step], id: Int, day: Int, today: Int) {
+  require is_timeless(steps, id)
+  decreases max(id, 0)
+  claim exists(steps, id, day, today)
+
+  match steps[id] {
+    :window(of, offsets) => {
+      prove every used in day + offsets.first..=day + offsets.last {
+        exists(steps, of, used, today)
+      } by {
+        timeless_exists(steps, of, used, today)
+      }
+    }
+    :months_ago(of, months) => timeless_exists(steps, of, months_after(day, -months), today)
+    :month_to_date(of) => {
+      prove every used in start_of(month_with(day))..=day { exists(steps, of, used, today) } by {
+        timeless_exists(steps, of, used, today)
+      }
+    }
+    :combine(left, right) => {
+      timeless_exists(steps, left, day, today)
+      timeless_exists(steps, right, day, today)
+    }
+    else => {}
+  }
+}
+
+// An older value never comes out after a newer one.
+pub proof fn older_exists(steps: [Step], id: Int, older: Int, newer: Int, today: Int) {
+  decreases max(id, 0)
+  claim if older <= newer and exists(steps, id, newer, today) { exists(steps, id, older, today) }
+
+  if not (older <= newer and exists(steps, id, newer, today)) { return }
+  calendar.months_are_in_order(month_with(newer), month_with(older))
+  calendar.months_are_in_order(month_with(older), month_with(newer))
+  match steps[id] {
+    :window(of, offsets) => {
+      prove every used in older + offsets.first..=older + offsets.last {
+        exists(steps, of, used, today)
+      } by {
+        older_exists(steps, of, used, newer + offsets.last, today)
+      }
+    }
+    :months_ago(of, months) => {
+      calendar.months_are_in_order(month_with(older) - months, month_with(newer) - months)
+      older_exists(steps, of, months_after(older, -months), months_after(newer, -months), today)
+    }
+    :whole_month(of) => {
+      prove every used in start_of(month_with(older))..=end_of(month_with(older)) {
+        exists(steps, of, used, today)
+      } by {
+        older_exists(steps, of, used, end_of(month_with(newer)), today)
+      }
+    }
+    :month_to_date(of) => {
+      prove every used in start_of(month_with(older))..=older {
+        exists(steps, of, used, today)
+      } by {
+        older_exists(steps, of, used, newer, today)
+      }
+    }
+    :combine(left, right) => {
+      older_exists(steps, left, older, newer, today)
+      older_exists(steps, right, older, newer, today)
+    }
+    else => {}
+  }
+}
+
+proof fn edge_decides(known: Known, steps: [Step], id: Int, day: Int, today: Int) {
+  require marks_edge(known, steps, id, today)
+  claim includes(known, day) == exists(steps, id, day, today)
+
+  match known {
+    :through(newest) => {
+      older_exists(steps, id, day, newest, today)
+      older_exists(steps, id, newest + 1, day, today)
+    }
+    :every_day => timeless_exists(steps, id, day, today)
+  }
+}
+
+// A derived value exists when its latest ingredient does.
+proof fn latest_ingredient_decides(steps: [Step], id: Int, earlier: [Known], day: Int, today: Int) {
+  require 0 <= id < steps.size and earlier.size == id
+  require every done in 0..id { marks_edge(earlier[done], steps, done, today) }
+  claim match steps[id] {
+    :window(of, offsets) => if 0 <= of < id {
+      exists(steps, id, day, today) == includes(earlier[of], day + offsets.last)
+    }
+    :months_ago(of, months) => if 0 <= of < id {
+      exists(steps, id, day, today) == includes(earlier[of], months_after(day, -months))
+    }
+    :whole_month(of) => if 0 <= of < id {
+      exists(steps, id, day, today)
+        == (end_of(month_with(day)) <= today and includes(earlier[of], end_of(month_with(day))))
+    }
+    :month_to_date(of) => if 0 <= of < id {
+      exists(steps, id, day, today) == includes(earlier[of], day)
+    }
+    :combine(left, right) => if 0 <= left < id and 0 <= right < id {
+      exists(steps, id, day, today)
+        == (includes(earlier[left], day) and includes(earlier[right], day))
+    }
+    else => true
+  }
+
+  match steps[id] {
+    :window(of, offsets) if 0 <= of < id =>
+      span_decides(earlier[of], steps, of, day + offsets.first, day + offsets.last, today)
+    :months_ago(of, months) if 0 <= of < id =>
+      edge_decides(earlier[of], steps, of, months_after(day, -months), today)
+    :whole_month(of) if 0 <= of < id => span_decides(
+      earlier[of],
+      steps,
+      of,
+      start_of(month_with(day)),
+      end_of(month_with(day)),
+      today,
+    )
+    :month_to_date(of) if 0 <= of < id =>
+      span_decides(earlier[of], steps, of, start_of(month_with(day)), day, today)
+    :combine(left, right) if 0 <= left < id and 0 <= right < id => {
+      edge_decides(earlier[left], steps, left, day, today)
+      edge_decides(earlier[right], steps, right, day, today)
+    }
+    else => {}
+  }
+}
+
+proof fn span_decides(known: Known, steps: [Step], id: Int, first: Int, last: Int, today: Int) {
+  require marks_edge(known, steps, id, today) and first <= last
+  claim includes(known, last) == every used in first..=last { exists(steps, id, used, today) }
+
+  edge_decides(known, steps, id, last, today)
+  prove every used in first..=last { includes(known, used) == exists(steps, id, used, today) } by {
+    edge_decides(known, steps, id, used, today)
+  }
+}

@@ -1,0 +1,153 @@
+// When values exist. A column has a value for every day, and is built from steps. Only the timing
+// of a step matters here, so an average and a sum over the same days are the same step.
+part proofs/timing
+
+import ./calendar { Day, end_of, month_with, months_after, start_of }
+
+// A position in a list of steps. A step only refers to steps that come before it.
+pub type StepId = Int
+
+// When a source's value for a day comes out.
+pub type Publication =
+  | daily(delay: Int)    // after the day itself, or before it if the delay is negative
+  | monthly(delay: Int)  // after the last day of its month
+  | in_advance           // before any forecast is made
+
+// A run of days, including both ends.
+pub data Span { first: Int, last: Int } where first <= last
+
+pub type Step =
+  | constant
+  | source(Publication)
+  | window(of: StepId, offsets: Span)  // The offsets are counted from the day of the value.
+  | months_ago(of: StepId, months: Int)
+  | whole_month(of: StepId)
+  | month_to_date(of: StepId)
+  | combine(left: StepId, right: StepId)
+
+// The spec's rules: whether a step's value for `day` exists on `today`. A derived value exists when
+// every one of its ingredients does.
+pub spec fn exists(steps: [Step], id: Int, day: Int, today: Int) -> Bool {
+  decreases max(id, 0)
+
+  if not 0 <= id < steps.size { return false }
+  match steps[id] {
+    :constant | :source(:in_advance) => true
+    :source(:daily(delay)) => day + delay <= today
+    :source(:monthly(delay)) => end_of(month_with(day)) + delay <= today
+    :window(of, offsets) => 0 <= of < id
+      and every used in day + offsets.first..=day + offsets.last { exists(steps, of, used, today) }
+    :months_ago(of, months) => 0 <= of < id and exists(steps, of, months_after(day, -months), today)
+    :whole_month(of) => 0 <= of < id
+      and end_of(month_with(day)) <= today
+      and every used in start_of(month_with(day))..=end_of(month_with(day)) {
+        exists(steps, of, used, today)
+      }
+    :month_to_date(of) => 0 <= of < id
+      and every used in start_of(month_with(day))..=day { exists(steps, of, used, today) }
+    :combine(left, right) => 0 <= left < id
+      and 0 <= right < id
+      and exists(steps, left, day, today)
+      and exists(steps, right, day, today)
+  }
+}
+
+// The days for which a step has a value. Older values never come out after newer ones, so one day
+// describes them all.
+pub type Known = through(Day) | every_day
+
+pub spec fn includes(known: Known, day: Int) -> Bool {
+  match known {
+    :through(newest) => day <= newest
+    :every_day => true
+  }
+}
+
+// Works out what's known of each step on one day, in a single pass.
+pub fn known_on(steps: [Step], today: Day) -> List<Known> {
+  claim result.size == steps.size
+  claim every id in 0..steps.size {
+    every day: Day { includes(result[id], day) == exists(steps, id, day, today) }
+  } by {
+    edge_decides(result[id], steps, id, day, today)
+  }
+
+  var known = List<Known>()
+  known.reserve(steps.size)
+  for id, step in steps {
+    invariant known.size == id
+    invariant every done in 0..id { marks_edge(known[done], steps, done, today) }
+
+    next = known_of(step, known, today)
+    proof if next is :through(newest) {
+      latest_ingredient_decides(steps, id, known, newest, today)
+      latest_ingredient_decides(steps, id, known, newest + 1, today)
+    }
+
+    prove marks_edge(next, steps, id, today)
+    known.push(next)
+  }
+
+  known
+}
+
+fn known_of(step: Step, earlier: [Known], today: Day) -> Known {
+  match step {
+    :constant | :source(:in_advance) => :every_day
+    :source(:daily(delay)) => :through(today - delay)
+    :source(:monthly(delay)) => :through(latest_month_end(today - delay))
+    :window(of, offsets) => {
+      :through(newest) = earlier[of] else return :every_day
+      :through(newest - offsets.last)
+    }
+    :months_ago(of, months) => {
+      :through(newest) = earlier[of] else return :every_day
+      :through(last_day_looking_back_to(newest, months))
+    }
+    :whole_month(of) => {
+      newest = if earlier[of] is :through(day) { min(day, today) } else { today }
+      :through(latest_month_end(newest))
+    }
+    :month_to_date(of) => earlier[of]
+    :combine(left, right) => match (earlier[left], earlier[right]) {
+      (:through(a), :through(b)) => :through(min(a, b))
+      (:every_day, other) | (other, :every_day) => other
+    }
+  }
+}
+
+// The latest day, up to and including this one, that ends a month.
+fn latest_month_end(day: Day) -> Day {
+  claim end_of(month_with(result)) == result <= day < end_of(month_with(result + 1)) by {
+    calendar.compare_with_month(result, month_with(day + 1) - 1)
+    calendar.compare_with_month(result + 1, month_with(day + 1))
+  }
+
+  calendar.first_day(calendar.month_of(day + 1)) - 1
+}
+
+// The last day that lands on or before `newest` when it's moved back by some months. Several days
+// can land on the end of a short month.
+fn last_day_looking_back_to(newest: Day, months: Int) -> Day {
+  claim months_after(result, -months) <= newest < months_after(result + 1, -months) by {
+    calendar.compare_with_month(result, month_with(newest) + months)
+    calendar.compare_with_month(result + 1, month_with(newest) + months)
+    calendar.compare_with_month(result + 1, month_with(newest) + months + 1)
+  }
+
+  month = calendar.month_of(newest)
+  if newest == calendar.last_day(month) { return calendar.last_day(month + months) }
+  calendar.add_months(newest, months)
+}
+
+// Whatever it totals, a month's total isn't known before the month closes. A source's total also
+// waits for the source's delay.
+pub proof fn no_total_comes_early(steps: [Step], id: Int, day: Int, today: Int) {
+  require exists(steps, id, day, today)
+  claim if steps[id] is :whole_month(of) {
+    end_of(month_with(day)) <= today
+      and if steps[of] is :source(:daily(delay)) { end_of(month_with(day)) + delay <= today }
+  }
+
+  prove if steps[id] is :whole_month(of) { exists(steps, of, end_of(month_with(day)), today) }
+}
