@@ -1,0 +1,50 @@
+// The names and numbers that definitions are written with.
+import scan { Scanner }
+import unicode
+
+// Over 270 years, so a larger number is a slip. It keeps every date far inside an Int's range.
+pub const max_count = 100_000
+
+pub type Count = Int where 0 <= it <= max_count
+
+// Consumes the next word, which is empty if something else comes next.
+pub fn word(edit line: Scanner) -> Text {
+  _ = line.skip_to_token()
+  line.eat_chars_while(c => c == '_' or c.is_digit() or unicode.is_letter(c))
+}
+
+// Consumes `keyword` if it's the next word.
+pub fn eat(edit line: Scanner, keyword: Str) -> Bool {
+  var ahead = line
+  if word(edit ahead) != keyword { return false }
+  line = ahead
+  true
+}
+
+// The offset of what comes next, for pointing at it in an error.
+pub fn next_offset(edit line: Scanner) -> Size {
+  _ = line.skip_to_token()
+  line.offset()
+}
+
+pub fn name(edit line: Scanner) -> Text {
+  at = next_offset(edit line)
+  text = word(edit line)
+  if text.is_empty() or text[0].is_digit() { fail line.error_at(at, "expected a name") }
+  text
+}
+
+pub fn count(edit line: Scanner) -> Count {
+  at = next_offset(edit line)
+  digits = word(edit line)
+  if digits.is_empty() or not digits.bytes.all(byte => byte.is_digit()) or line.peek() == '.' {
+    fail line.error_at(at, "expected a whole number, such as 7")
+  }
+
+  if digits.to_int() is some(number) and Count.of(number) is some(in_range) { return in_range }
+  fail line.error_at(at, "this number is above the limit of {max_count.with_commas()}")
+}
+
+pub fn signed_count(edit line: Scanner) -> Int {
+  if line.eat_token("-") { -count(edit line) } else { count(edit line) }
+}
