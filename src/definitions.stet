@@ -1,0 +1,158 @@
+// Reads the analyst's file, which has one statement on each line.
+import scan { Scanner }
+import ./formula
+import ./timing { Publication, Step, StepId }
+import ./words { Count }
+
+// A source or a derived column. It owns the steps from `first_step` to `step`, which is its value.
+pub data Column { name: Text, line: Int, statement: Text, first_step: StepId, step: StepId }
+
+pub data Definitions {
+  horizon: Count,  // How many days after it's made the forecast is for.
+  steps: List<Step>,
+  columns: List<Column>,
+  inputs: List<Column>,
+}
+
+// `at` is none if the mistake is something that the file lacks.
+pub data Mistake { at: scan.Position?, message: Text }
+
+type Reader {
+  horizon: Count? = none,
+  steps: List<Step> = [],
+  columns: Map<Text, Column> = Map(),
+  values: Map<Text, StepId> = Map(),
+  inputs: Map<Text, Column> = Map(),
+}
+
+pub fn read(text: Str) -> Definitions {
+  // A file that gives nothing to check can't pass.
+  claim if succeeds { not result.inputs.is_empty() }
+
+  var reader = Reader {}
+  for index, line in text.trim_prefix("\u{feff}").lines() {
+    (statement, _) = line.cut('#')
+    if statement.is_blank() { continue }
+    reader.read_statement(statement, index + 1) catch e {
+      (column, message) = match e {
+        scan.ParseError(error) => (error.column, error.message)
+        TooDeep(_) => (1, "this formula is nested too deeply, so split it into columns")
+      }
+
+      fail Mistake { at: scan.Position { line: index + 1, column }, message }
+    }
+  }
+
+  horizon = reader.horizon else fail missing("forecast 7 days ahead")
+  inputs = reader.inputs.values()
+  if inputs.is_empty() { fail missing("input NAME") }
+  Definitions { horizon, steps: reader.steps, columns: reader.columns.values(), inputs }
+}
+
+fn missing(example: Str) -> Mistake {
+  Mistake { at: none, message: "the file needs a line such as `{example}`" }
+}
+
+fn Reader.read_statement(edit self, statement: Str, line_number: Int) {
+  var line = scan.new(statement)
+  first_step = @steps.size
+  if is_column(line) {
+    name = @read_new_name(edit line)
+    line.expect_token("=")
+    value = formula.read(edit line, edit @steps, @values)
+
+    // A column that only renames another still needs a step of its own.
+    if value < first_step { @steps.push(formula.shift(value, 0)) }
+    @define(name, statement, line_number, first_step)
+  } else if words.eat(edit line, "source") {
+    name = @read_new_name(edit line)
+    @steps.push(:source(read_publication(edit line)))
+    @define(name, statement, line_number, first_step)
+  } else if words.eat(edit line, "input") {
+    @read_inputs(edit line)
+  } else if words.eat(edit line, "forecast") {
+    if @horizon is not none { fail line.error_at(0, "a file can only have one forecast") }
+    @horizon = read_days(edit line)
+    expect_word(edit line, "ahead")
+  } else {
+    fail line.error_at(0, "expected `forecast`, `source`, `input` or `NAME = FORMULA`")
+  }
+
+  if line.skip_to_token() is not none { fail line.error("expected the end of the line") }
+}
+
+// No word is reserved, so a column can be called `forecast`.
+fn is_column(take line: Scanner) -> Bool {
+  _ = words.word(edit line)
+  line.eat_token("=")
+}
+
+fn Reader.read_new_name(self, edit line: Scanner) -> Text {
+  at = words.next_offset(edit line)
+  name = words.name(edit line)
+  if @columns.get(name) is some(earlier) {
+    fail line.error_at(at, "{name} is already defined on line {earlier.line}")
+  }
+
+  name
+}
+
+// Gives a name to the newest step.
+fn Reader.define(edit self, name: Str, statement: Str, line: Int, first_step: StepId) {
+  step = @steps.size - 1
+  @values[name] = step
+  @columns[name] = Column {
+    name,
+    line,
+    statement: statement.words().list().join(" "),
+    first_step,
+    step,
+  }
+}
+
+fn Reader.read_inputs(edit self, edit line: Scanner) {
+  loop {
+    at = words.next_offset(edit line)
+    name = words.name(edit line)
+    @inputs[name] =
+      @columns.get(name) else fail line.error_at(at, "{name} isn't defined above this line")
+    if not line.eat_token(",") { return }
+  }
+}
+
+// There's no default, since a delay that was forgotten would hide leaks.
+fn read_publication(edit line: Scanner) -> Publication {
+  if words.eat(edit line, "delay") { return :daily(read_days(edit line)) }
+  if words.eat(edit line, "monthly") {
+    expect_word(edit line, "delay")
+    return :monthly(read_days(edit line))
+  }
+
+  if not words.eat(edit line, "known") {
+    at = words.next_offset(edit line)
+    fail line.error_at(
+      at,
+      "expected `delay N days`, `monthly delay N days`, `known N days ahead` or `known in advance`",
+    )
+  }
+
+  if words.eat(edit line, "in") {
+    expect_word(edit line, "advance")
+    return :in_advance
+  }
+
+  notice = read_days(edit line)
+  expect_word(edit line, "ahead")
+  :daily(-notice)
+}
+
+fn read_days(edit line: Scanner) -> Count {
+  days = words.count(edit line)
+  if not words.eat(edit line, "day") { expect_word(edit line, "days") }
+  days
+}
+
+fn expect_word(edit line: Scanner, keyword: Str) {
+  at = words.next_offset(edit line)
+  if not words.eat(edit line, keyword) { fail line.error_at(at, "expected `{keyword}`") }
+}

@@ -1,0 +1,64 @@
+const start = "forecast 7 days ahead\nsource sales delay 2 days\n"
+
+fn mistake_in(text: Str) -> Text {
+  _ = read(text) catch e {
+    return if e.at is some(at) { "{at.line}:{at.column}: {e.message}" } else { e.message }
+  }
+
+  "none"
+}
+
+test "each kind of source" {
+  file = read("""
+    forecast 1 day ahead
+    source sales delay 2 days
+    source inflation monthly delay 15 days
+    source weather known 5 days ahead
+    source promotions known in advance
+    input promotions, sales
+    input sales
+    """)
+  expect file.horizon == 1
+  expect file.steps
+    == [:source(:daily(2)), :source(:monthly(15)), :source(:daily(-5)), :source(:in_advance)]
+  expect file.inputs.map(input => input.step) == [3, 0]
+}
+
+test "a column owns its steps, even if it only renames another" {
+  file = read("{start}input = (sales)\nété_2 =  monthly_total(shift(input, 1))  # why\ninput été_2")
+  expect file.columns[1]
+    == Column { name: "input", line: 3, statement: "input = (sales)", first_step: 1, step: 1 }
+  expect file.inputs == [
+    Column {
+      name: "été_2",
+      line: 4,
+      statement: "été_2 = monthly_total(shift(input, 1))",
+      first_step: 2,
+      step: 3,
+    },
+  ]
+}
+
+test "a file from Windows" {
+  expect read("\u{feff}# Chairs\n\n{start}input sales\n".replace("\n", "\r\n")).horizon == 7
+}
+
+test "a file needs a forecast and an input" {
+  expect mistake_in("") == "the file needs a line such as `forecast 7 days ahead`"
+  expect mistake_in(start) == "the file needs a line such as `input NAME`"
+}
+
+test "a mistake is refused, and located" {
+  expect mistake_in("{start}a = shift(a, 1)") == "3:11: a isn't defined above this line"
+  expect mistake_in("{start}sales = 1") == "3:1: sales is already defined on line 2"
+  expect mistake_in("{start}input sales, b") == "3:14: b isn't defined above this line"
+  expect mistake_in("{start}input sales sales") == "3:13: expected the end of the line"
+  expect mistake_in("{start}a = sales.shift(-1)") == "3:10: expected the end of the line"
+  expect mistake_in("{start}forecast 1 day ahead") == "3:1: a file can only have one forecast"
+  expect mistake_in("{start}source a delay 2 weeks") == "3:18: expected `days`"
+  expect mistake_in("{start}source a delay -2 days") == "3:16: expected a whole number, such as 7"
+  expect mistake_in("{start}source a").starts_with("3:9: expected `delay N days`")
+  expect mistake_in("{start}inputs sales").starts_with("3:1: expected `forecast`")
+  expect mistake_in("{start}2a = 1") == "3:1: expected a name"
+  expect mistake_in("{start}a = {"(".repeat(999)}").contains("nested too deeply")
+}
