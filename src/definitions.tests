@@ -62,3 +62,9 @@ test "a mistake is refused, and located" {
   expect mistake_in("{start}2a = 1") == "3:1: expected a name"
   expect mistake_in("{start}a = {"(".repeat(999)}").contains("nested too deeply")
 }
+
+test "a damaged file is read or refused, without a crash" (position: u16, new_char: Char?) {
+  text = "{start}source p known in advance\na = shift_months(monthly_total(sales), -1) / max(p, 1.5)\ninput a, p"
+  at = Int(position) % text.size
+  _ = mistake_in(if new_char is some(c) { "{text[..at]}{c}{text[at + 1..]}" } else { text[..at] })
+}

@@ -1,0 +1,37 @@
+// The report of `hindsight check`.
+import ./calendar { Day }
+import ./definitions { Column, Definitions }
+import ./leaks { Leak }
+
+pub data Report { text: Text, has_leaks: Bool }
+
+pub fn check(file: Definitions, days: [Day]) -> Report {
+  findings = leaks.find(file.steps, file.inputs.map(input => input.step), file.horizon, days)
+  var text = ""
+  for at, input in file.inputs {
+    if findings[at] is none { text.add("ok    {input.name}\n") }
+  }
+
+  for at, input in file.inputs {
+    leak = findings[at] else continue
+    if not text.is_empty() { text.add("\n") }
+    text.add(describe(input, leak, days.size))
+  }
+
+  leak_count = findings.count(finding => finding is not none)
+  inputs = file.inputs.size.with_noun("input", "inputs")
+  text.add("\n{leak_count.with_noun("leak", "leaks")} in {inputs}.\n")
+  Report { text, has_leaks: leak_count > 0 }
+}
+
+fn describe(input: Column, leak: Leak, day_count: Size) -> Text {
+  extra = leak.extra_lag.with_noun("day", "days")
+  "LEAK  {input.name}, on {share(leak.leaking_days, day_count)}\n"
+    + "      Smallest extra lag: {extra}, as in shift({input.name}, {leak.extra_lag})\n"
+}
+
+fn share(part: Size, whole: Size) -> Text {
+  if part == whole { return "every forecast day" }
+  if part * 100 < whole { return "under 1% of forecast days" }
+  "{part * 100 / whole}% of forecast days"
+}
