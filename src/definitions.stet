@@ -1,6 +1,7 @@
 // Reads the analyst's file, which has one statement on each line.
 import scan { Scanner }
 import ./formula
+import ./schedule { DayOfMonth, Schedule, Weekday }
 import ./timing { Publication, Step, StepId }
 import ./words { Count }
 
@@ -9,6 +10,7 @@ pub data Column { name: Text, line: Int, statement: Text, first_step: StepId, st
 
 pub data Definitions {
   horizon: Count,  // How many days after it's made the forecast is for.
+  schedule: Schedule,
   steps: List<Step>,
   columns: List<Column>,
   inputs: List<Column>,
@@ -18,7 +20,7 @@ pub data Definitions {
 pub data Mistake { at: scan.Position?, message: Text }
 
 type Reader {
-  horizon: Count? = none,
+  forecast: (Count, Schedule)? = none,
   steps: List<Step> = [],
   columns: Map<Text, Column> = Map(),
   values: Map<Text, StepId> = Map(),
@@ -43,10 +45,10 @@ pub fn read(text: Str) -> Definitions {
     }
   }
 
-  horizon = reader.horizon else fail missing("forecast 7 days ahead")
+  (horizon, schedule) = reader.forecast else fail missing("forecast 7 days ahead")
   inputs = reader.inputs.values()
   if inputs.is_empty() { fail missing("input NAME") }
-  Definitions { horizon, steps: reader.steps, columns: reader.columns.values(), inputs }
+  Definitions { horizon, schedule, steps: reader.steps, columns: reader.columns.values(), inputs }
 }
 
 fn missing(example: Str) -> Mistake {
@@ -71,9 +73,10 @@ fn Reader.read_statement(edit self, statement: Str, line_number: Int) {
   } else if words.eat(edit line, "input") {
     @read_inputs(edit line)
   } else if words.eat(edit line, "forecast") {
-    if @horizon is not none { fail line.error_at(0, "a file can only have one forecast") }
-    @horizon = read_days(edit line)
+    if @forecast is not none { fail line.error_at(0, "a file can only have one forecast") }
+    horizon = read_days(edit line)
     expect_word(edit line, "ahead")
+    @forecast = (horizon, read_schedule(edit line))
   } else {
     fail line.error_at(0, "expected `forecast`, `source`, `input` or `NAME = FORMULA`")
   }
@@ -144,6 +147,24 @@ fn read_publication(edit line: Scanner) -> Publication {
   notice = read_days(edit line)
   expect_word(edit line, "ahead")
   :daily(-notice)
+}
+
+fn read_schedule(edit line: Scanner) -> Schedule {
+  if words.eat(edit line, "every") {
+    if words.eat(edit line, "day") { return :daily }
+    at = words.next_offset(edit line)
+    weekday = Weekday.from_name(words.word(edit line).lower_ascii())
+      else fail line.error_at(at, "expected `day`, or a weekday such as `Monday`")
+    return :weekly(weekday)
+  }
+
+  if not words.eat(edit line, "on") { return :daily }
+  expect_word(edit line, "day")
+  at = words.next_offset(edit line)
+  nth = DayOfMonth.of(words.count(edit line))
+    else fail line.error_at(at, "expected a day from 1 to 31")
+  for keyword in ["of", "each", "month"] { expect_word(edit line, keyword) }
+  :monthly(nth)
 }
 
 fn read_days(edit line: Scanner) -> Count {

@@ -24,6 +24,22 @@ test "each kind of source" {
   expect file.inputs.map(input => input.step) == [3, 0]
 }
 
+test "each kind of schedule" {
+  (ending, expected) = each(
+    ("", Schedule.daily),
+    ("every day", Schedule.daily),
+    ("every Friday", Schedule.weekly(:friday)),
+    ("on day 31 of each month", Schedule.monthly(31)),
+  )
+  expect read("forecast 0 days ahead {ending}\na = 1\ninput a").schedule == expected
+}
+
+test "a schedule that can't be met is refused" {
+  expect mistake_in("forecast 0 days ahead on day 32 of each month")
+    == "1:30: expected a day from 1 to 31"
+  expect mistake_in("forecast 0 days ahead every week").starts_with("1:29: expected `day`, or")
+}
+
 test "a column owns its steps, even if it only renames another" {
   file = read("{start}input = (sales)\nété_2 =  monthly_total(shift(input, 1))  # why\ninput été_2")
   expect file.columns[1]

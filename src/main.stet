@@ -2,15 +2,20 @@
 import cli
 import io
 import system
+import time
 import ./definitions { Definitions }
-import ./schedule
 import ./verdicts
 
 // Finds forecast inputs that use information which wasn't there on the day of the forecast.
 type Command =
-  | check(file: cli.File)  // report each leak, and exit with 1 if there are any
+  | check(file: cli.File, Check)  // report each leak, and exit with 1 if there are any
+
+data Check {
+  on: time.Date?,  // check only the forecast that's made on this day
+}
 
 Command is cli.Cli
+Check is cli.Cli { on as "--on DATE" }
 
 // Keeps a run from giving its answer.
 type Trouble { message: Text }
@@ -31,8 +36,9 @@ fn print(text: Str) {
 
 fn run(command: Command) -> u8 {
   match command {
-    :check(file) => {
-      report = verdicts.check(load(file), schedule.days())
+    :check(path, options) => {
+      file = load(path)
+      report = verdicts.check(file, options.on.map(date => date.day_number()))
       print(report.text)
       if report.has_leaks { 1 } else { 0 }
     }

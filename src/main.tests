@@ -37,6 +37,35 @@ test "an input that secretly includes next week's sales is a leak" with scenario
   )
 }
 
+const last_month = """
+  source sales delay 4 days
+  last_month = shift_months(monthly_total(sales), 1)
+  input last_month
+  """
+
+test "last month's total is safe only if forecasts wait for it" with scenarios {
+  (schedule, verdict) = each(
+    ("every day", "on 9% of forecast days\n      Smallest extra lag: 3 days"),
+    ("every Monday", "on 9% of forecast days\n      Smallest extra lag: 3 days"),
+    ("on day 3 of each month", "on every forecast day\n      Smallest extra lag: 3 days"),
+    ("on day 4 of each month", "ok    last_month"),
+  )
+  with_file("forecast 0 days ahead {schedule}\n{last_month}", () => {
+    expect run_command("check f").stdout.contains(verdict)
+  })
+}
+
+test "one forecast day can be checked by itself" with scenarios {
+  with_file("forecast 0 days ahead\n{last_month}", () => {
+    expect run_command("check f --on 2027-03-02").stdout.contains("Smallest extra lag: 2 days")
+    expect run_command("check f --on 2027-03-04") == CommandResult {
+      stdout: "ok    last_month\n\n0 leaks in 1 input, for the forecast made on 2027-03-04.\n",
+    }
+
+    expect run_command("check f --on 2027-02-29").exit_code == 2
+  })
+}
+
 fn refusal(message: Str) -> CommandResult {
   CommandResult { exit_code: 2, stderr: "hindsight: {message}\n" }
 }

@@ -1,8 +1,53 @@
 // The days on which forecasts are made.
-import ./calendar { Day, cycle_days }
+import ./calendar { Day, cycle_days, end_of, month_with, start_of }
+
+pub type Weekday = monday | tuesday | wednesday | thursday | friday | saturday | sunday
+pub type DayOfMonth = Int where 1 <= it <= 31
+pub type Schedule = daily | weekly(Weekday) | monthly(DayOfMonth)
 
 // 2027-01-01. Any day would give the same verdicts, and a recent one gives familiar examples.
-const cycle_start = 20_819
+pub const cycle_start = 20_819
 
-// The days of one whole cycle of the calendar, which stand for all days.
-pub fn days() -> List<Day> { List.filled_by(cycle_days, day => cycle_start + day) }
+const a_monday = 4  // 1970-01-05
+
+// A month that's too short for its forecast day has the forecast on its last day.
+pub spec fn is_forecast_day(schedule: Schedule, day: Int) -> Bool {
+  match schedule {
+    :daily => true
+    :weekly(weekday) => (day - a_monday - Int(weekday)).floor_mod(7) == 0
+    :monthly(nth) => day == min(start_of(month_with(day)) + nth - 1, end_of(month_with(day)))
+  }
+}
+
+// The forecast days in one whole cycle of the calendar, which stand for all of them.
+pub fn Schedule.days(self) -> List<Day> {
+  claim every day in result { is_forecast_day(self, day) }
+  claim every day in cycle_start..cycle_start + cycle_days {
+    if is_forecast_day(self, day) { result.has(day) }
+  }
+
+  var days = List<Day>()
+  for day in cycle_start..cycle_start + cycle_days {
+    invariant every found in days { is_forecast_day(self, found) }
+    invariant every done in cycle_start..day {
+      if is_forecast_day(self, done) { days.has(done) }
+    }
+
+    if @falls_on(day) { days.push(day) }
+  }
+
+  days
+}
+
+fn Schedule.falls_on(self, day: Day) -> Bool {
+  claim result == is_forecast_day(self, day)
+
+  match self {
+    :daily => true
+    :weekly(weekday) => (day - a_monday).floor_mod(7) == Int(weekday)
+    :monthly(nth) => {
+      month = calendar.month_of(day)
+      day == min(calendar.first_day(month) + nth - 1, calendar.last_day(month))
+    }
+  }
+}

@@ -5,7 +5,9 @@ import ./leaks { Leak }
 
 pub data Report { text: Text, has_leaks: Bool }
 
-pub fn check(file: Definitions, days: [Day]) -> Report {
+// Checks every forecast in the file's schedule, or else just the one that's made on `only_day`.
+pub fn check(file: Definitions, only_day: Day?) -> Report {
+  days: List<Day> = if only_day is some(day) { [day] } else { file.schedule.days() }
   findings = leaks.find(file.steps, file.inputs.map(input => input.step), file.horizon, days)
   var text = ""
   for at, input in file.inputs {
@@ -20,7 +22,13 @@ pub fn check(file: Definitions, days: [Day]) -> Report {
 
   leak_count = findings.count(finding => finding is not none)
   inputs = file.inputs.size.with_noun("input", "inputs")
-  text.add("\n{leak_count.with_noun("leak", "leaks")} in {inputs}.\n")
+  scope = if only_day is some(day) {
+    ", for the forecast made on {calendar.format(day)}"
+  } else {
+    ""
+  }
+
+  text.add("\n{leak_count.with_noun("leak", "leaks")} in {inputs}{scope}.\n")
   Report { text, has_leaks: leak_count > 0 }
 }
 
@@ -31,6 +39,7 @@ fn describe(input: Column, leak: Leak, day_count: Size) -> Text {
 }
 
 fn share(part: Size, whole: Size) -> Text {
+  if whole == 1 { return "that day" }
   if part == whole { return "every forecast day" }
   if part * 100 < whole { return "under 1% of forecast days" }
   "{part * 100 / whole}% of forecast days"
