@@ -2,6 +2,7 @@
 part proofs/leaks
 
 import ./calendar { Day }
+import ./schedule { Schedule }
 import ./timing { Known, Step, StepId, exists }
 
 pub data Leak {
@@ -72,4 +73,30 @@ fn with_day(finding: Leak?, today: Day, lag: Int) -> Leak? {
   }
 
   Leak { ..leak, leaking_days }
+}
+
+// An input that's safe on a schedule's days never gives a forecast hindsight, in any year, whether
+// it's read for the horizon or for a nearer day.
+pub proof fn safe_means_no_hindsight(
+  steps: [Step],
+  input: Int,
+  lag: Int,
+  horizon: Int,
+  plan: Schedule,
+  today: Int,
+  day: Int,
+) {
+  require schedule.is_forecast_day(plan, today) and day <= today + horizon
+  claim if is_safe(steps, input, lag, horizon, plan.days()) {
+    exists(steps, input, day - lag, today)
+  }
+
+  cycles = (today - schedule.cycle_start).floor_div(calendar.cycle_days)
+  twin = today - cycles * calendar.cycle_days
+  calendar.days_repeat(twin, cycles)
+  prove schedule.is_forecast_day(plan, twin)
+  if exists(steps, input, twin + horizon - lag, twin) {
+    timing.timing_repeats(steps, input, twin + horizon - lag, twin, cycles)
+    timing.older_exists(steps, input, day - lag, today + horizon - lag, today)
+  }
 }

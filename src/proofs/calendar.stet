@@ -43,3 +43,21 @@ pub proof fn compare_with_month(day: Int, month: Int) {
   months_are_in_order(month, month_with(day))
   months_are_in_order(month_with(day), month)
 }
+
+pub proof fn months_repeat(month: Int, cycles: Int) {
+  claim start_of(month + cycles * cycle_months) == start_of(month) + cycles * cycle_days
+
+  formula_is_right(month)
+  formula_is_right(month + cycles * cycle_months)
+}
+
+pub proof fn days_repeat(day: Int, cycles: Int) {
+  spec moved = day + cycles * cycle_days
+  claim month_with(moved) == month_with(day) + cycles * cycle_months
+  claim start_of(month_with(moved)) == start_of(month_with(day)) + cycles * cycle_days
+  claim end_of(month_with(moved)) == end_of(month_with(day)) + cycles * cycle_days
+
+  months_repeat(month_with(day), cycles)
+  months_repeat(month_with(day) + 1, cycles)
+  compare_with_month(moved, month_with(day) + cycles * cycle_months)
+}

@@ -164,3 +164,47 @@ proof fn span_decides(known: Known, steps: [Step], id: Int, first: Int, last: In
     edge_decides(known, steps, id, used, today)
   }
 }
+
+// Moving both days by whole cycles of the calendar changes nothing.
+pub proof fn timing_repeats(steps: [Step], id: Int, day: Int, today: Int, cycles: Int) {
+  require exists(steps, id, day, today)
+  decreases max(id, 0)
+
+  spec moved = cycles * calendar.cycle_days
+  claim exists(steps, id, day + moved, today + moved)
+
+  calendar.days_repeat(day, cycles)
+  match steps[id] {
+    :window(of, offsets) => {
+      prove every used in day + moved + offsets.first..=day + moved + offsets.last {
+        exists(steps, of, used, today + moved)
+      } by {
+        timing_repeats(steps, of, used - moved, today, cycles)
+      }
+    }
+    :months_ago(of, months) => {
+      calendar.months_repeat(month_with(day) - months, cycles)
+      calendar.months_repeat(month_with(day) - months + 1, cycles)
+      timing_repeats(steps, of, months_after(day, -months), today, cycles)
+    }
+    :whole_month(of) => {
+      prove every used in start_of(month_with(day + moved))..=end_of(month_with(day + moved)) {
+        exists(steps, of, used, today + moved)
+      } by {
+        timing_repeats(steps, of, used - moved, today, cycles)
+      }
+    }
+    :month_to_date(of) => {
+      prove every used in start_of(month_with(day + moved))..=day + moved {
+        exists(steps, of, used, today + moved)
+      } by {
+        timing_repeats(steps, of, used - moved, today, cycles)
+      }
+    }
+    :combine(left, right) => {
+      timing_repeats(steps, left, day, today, cycles)
+      timing_repeats(steps, right, day, today, cycles)
+    }
+    else => {}
+  }
+}
