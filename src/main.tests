@@ -24,6 +24,14 @@ test "an input that secretly includes next week's sales is a leak" with scenario
     ok    promotions
 
     LEAK  trend, on every forecast day
+          The forecast made on 2027-01-01 for 2027-01-08 can't have it until 2027-01-08:
+            line 5: trend = shift(smooth, 9)
+              needed for 2027-01-08
+            line 4: smooth = centered_mean(sales, 15)
+              needed for 2026-12-30
+            line 2: source sales delay 2 days
+              needed for 2026-12-23 to 2027-01-06
+              but that isn't all published until 2027-01-08
           Smallest extra lag: 7 days, as in shift(trend, 7)
 
     1 leak in 2 inputs.
@@ -44,14 +52,15 @@ const last_month = """
   """
 
 test "last month's total is safe only if forecasts wait for it" with scenarios {
-  (schedule, verdict) = each(
-    ("every day", "on 9% of forecast days\n      Smallest extra lag: 3 days"),
-    ("every Monday", "on 9% of forecast days\n      Smallest extra lag: 3 days"),
-    ("on day 3 of each month", "on every forecast day\n      Smallest extra lag: 3 days"),
-    ("on day 4 of each month", "ok    last_month"),
+  (schedule, verdict, lag) = each(
+    ("every day", "LEAK  last_month, on 9% of forecast days", "lag: 3 days"),
+    ("every Monday", "LEAK  last_month, on 9% of forecast days", "lag: 3 days"),
+    ("on day 3 of each month", "LEAK  last_month, on every forecast day", "lag: 3 days"),
+    ("on day 4 of each month", "ok    last_month", "0 leaks"),
   )
   with_file("forecast 0 days ahead {schedule}\n{last_month}", () => {
-    expect run_command("check f").stdout.contains(verdict)
+    report = run_command("check f").stdout
+    expect report.starts_with(verdict) and report.contains(lag)
   })
 }
 

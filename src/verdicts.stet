@@ -1,6 +1,7 @@
 // The report of `hindsight check`.
 import ./calendar { Day }
 import ./definitions { Column, Definitions }
+import ./derivation
 import ./leaks { Leak }
 
 pub data Report { text: Text, has_leaks: Bool }
@@ -17,7 +18,7 @@ pub fn check(file: Definitions, only_day: Day?) -> Report {
   for at, input in file.inputs {
     leak = findings[at] else continue
     if not text.is_empty() { text.add("\n") }
-    text.add(describe(input, leak, days.size))
+    text.add(describe(file, input, leak, days.size))
   }
 
   leak_count = findings.count(finding => finding is not none)
@@ -32,10 +33,11 @@ pub fn check(file: Definitions, only_day: Day?) -> Report {
   Report { text, has_leaks: leak_count > 0 }
 }
 
-fn describe(input: Column, leak: Leak, day_count: Size) -> Text {
+fn describe(file: Definitions, input: Column, leak: Leak, day_count: Size) -> Text {
   extra = leak.extra_lag.with_noun("day", "days")
-  "LEAK  {input.name}, on {share(leak.leaking_days, day_count)}\n"
-    + "      Smallest extra lag: {extra}, as in shift({input.name}, {leak.extra_lag})\n"
+  var text = "LEAK  {input.name}, on {share(leak.leaking_days, day_count)}\n"
+  for line in derivation.explain(file, input, leak.worst_day) { text.add("      {line}\n") }
+  text + "      Smallest extra lag: {extra}, as in shift({input.name}, {leak.extra_lag})\n"
 }
 
 fn share(part: Size, whole: Size) -> Text {
