@@ -4,18 +4,25 @@ import io
 import system
 import time
 import ./definitions { Definitions }
+import ./listing
 import ./verdicts
 
 // Finds forecast inputs that use information which wasn't there on the day of the forecast.
 type Command =
   | check(file: cli.File, Check)  // report each leak, and exit with 1 if there are any
+  | dates(file: cli.File, Dates)  // list the dates that every column draws on, and when it exists
 
 data Check {
   on: time.Date?,  // check only the forecast that's made on this day
 }
 
+data Dates {
+  on: time.Date,  // the day on which the forecast is made
+}
+
 Command is cli.Cli
 Check is cli.Cli { on as "--on DATE" }
+Dates is cli.Cli { on as "--on DATE" }
 
 // Keeps a run from giving its answer.
 type Trouble { message: Text }
@@ -41,6 +48,10 @@ fn run(command: Command) -> u8 {
       report = verdicts.check(file, options.on.map(date => date.day_number()))
       print(report.text)
       if report.has_leaks { 1 } else { 0 }
+    }
+    :dates(path, options) => {
+      print(listing.dates(load(path), options.on.day_number()))
+      0
     }
   }
 }

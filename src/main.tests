@@ -75,6 +75,30 @@ test "one forecast day can be checked by itself" with scenarios {
   })
 }
 
+test "dates lists every column, whether or not it's an input" with scenarios {
+  expected = """
+    The forecast made on 2027-03-01 is for 2027-03-08.
+
+    sales: available on 2027-03-10, 9 days too late
+      sales for 2027-03-08
+
+    promotions: known in advance
+      promotions for 2027-03-08
+
+    lift: available on 2027-03-01, in time
+      sales for 2026-03-09, 2027-02-21 to 2027-02-27
+      promotions for 2027-03-08
+
+    """
+  with_file(
+    "{start}lift = promotions * shift(rolling_mean(sales, 7), 9) / shift(sales, 364)\ninput lift",
+    () => {
+      expect run_command("dates f --on 2027-03-01") == CommandResult { stdout: expected }
+      expect run_command("dates f").exit_code == 2
+    },
+  )
+}
+
 fn refusal(message: Str) -> CommandResult {
   CommandResult { exit_code: 2, stderr: "hindsight: {message}\n" }
 }
