@@ -16,6 +16,26 @@ pub data Definitions {
   inputs: List<Column>,
 }
 
+// The sources and columns that no input depends on.
+pub fn Definitions.unused_columns(self) -> List<Column> {
+  var is_used = List.filled(@steps.size, false)
+  for input in @inputs { is_used[input.step] = true }
+  for id, step in reverse @steps {
+    if not is_used[id] { continue }
+    match step {
+      :constant | :source(_) => {}
+      :window(of, _) | :months_ago(of, _) | :whole_month(of) | :month_to_date(of) =>
+        is_used[of] = true
+      :combine(left, right) => {
+        is_used[left] = true
+        is_used[right] = true
+      }
+    }
+  }
+
+  @columns.filter(column => not is_used[column.step])
+}
+
 // `at` is none if the mistake is something that the file lacks.
 pub data Mistake { at: scan.Position?, message: Text }
 

@@ -45,6 +45,23 @@ test "an input that secretly includes next week's sales is a leak" with scenario
   )
 }
 
+test "a column that no input uses is named, and isn't a leak" with scenarios {
+  expected = """
+    ok    price
+
+    Not checked, since no input uses them: sales, future
+
+    0 leaks in 1 input.
+
+    """
+  with_file(
+    "{start}future = shift(sales, -1)\ncut = promotions / 100\nprice = 1 - cut\ninput price",
+    () => {
+      expect run_command("check f") == CommandResult { stdout: expected }
+    },
+  )
+}
+
 const last_month = """
   source sales delay 4 days
   last_month = shift_months(monthly_total(sales), 1)

@@ -21,6 +21,12 @@ pub fn check(file: Definitions, only_day: Day?) -> Report {
     text.add(describe(file, input, leak, days.size))
   }
 
+  // An input that was left off the list would otherwise seem to have passed.
+  unused = file.unused_columns().map(column => column.name)
+  if not unused.is_empty() {
+    text.add("\nNot checked, since no input uses them: {unused.join(", ")}\n")
+  }
+
   leak_count = findings.count(finding => finding is not none)
   inputs = file.inputs.size.with_noun("input", "inputs")
   scope = if only_day is some(day) {
