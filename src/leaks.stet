@@ -100,3 +100,12 @@ pub proof fn safe_means_no_hindsight(
     timing.older_exists(steps, input, day - lag, today + horizon - lag, today)
   }
 }
+
+// An input is only called a leak if some forecast really lacks it.
+pub proof fn no_false_alarm(leak: Leak, steps: [Step], input: Int, horizon: Int, days: [Day]) {
+  require is_right(leak, steps, input, horizon, days)
+  claim not is_safe(steps, input, 0, horizon, days)
+
+  today = leak.worst_day
+  timing.older_exists(steps, input, today + horizon - (leak.extra_lag - 1), today + horizon, today)
+}

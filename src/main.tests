@@ -83,7 +83,9 @@ test "last month's total is safe only if forecasts wait for it" with scenarios {
 
 test "one forecast day can be checked by itself" with scenarios {
   with_file("forecast 0 days ahead\n{last_month}", () => {
-    expect run_command("check f --on 2027-03-02").stdout.contains("Smallest extra lag: 2 days")
+    report = run_command("check f --on 2027-03-02").stdout
+    expect report.starts_with("LEAK  last_month, on 2027-03-02\n")
+    expect report.contains("Smallest extra lag: 2 days")
     expect run_command("check f --on 2027-03-04") == CommandResult {
       stdout: "ok    last_month\n\n0 leaks in 1 input, for the forecast made on 2027-03-04.\n",
     }
