@@ -1,0 +1,41 @@
+#!/bin/sh
+# Runs large files through the built program, $PROGRAM.
+set -eu
+
+# 1,000 inputs, of which those that use this month's total or last month's are leaks.
+awk 'BEGIN {
+  print "forecast 7 days ahead\nsource sales delay 2 days"
+  for (i = 0; i < 1000; i++)
+    printf "c%d = rolling_mean(shift(sales, %d), 28) / shift_months(monthly_total(sales), %d)\ninput c%d\n", i, 9 + i, i % 10, i
+}' > wide
+code=0
+"$PROGRAM" check wide > out || code=$?
+[ "$code" = 1 ]
+grep -qxF '200 leaks in 1,000 inputs.' out
+"$PROGRAM" dates wide --on 2027-03-01 > out
+grep -qxF 'c999: available on 2026-07-02, in time' out
+
+# Each column uses the one before it twice, so there are 2^2000 ways down to the source.
+awk 'BEGIN {
+  print "forecast 0 days ahead\nsource c0 delay 0 days"
+  for (i = 1; i <= 2000; i++) printf "c%d = c%d + shift(c%d, -1)\n", i, i - 1, i - 1
+  print "input c2000"
+}' > deep
+code=0
+"$PROGRAM" check deep > out || code=$?
+[ "$code" = 1 ]
+grep -qF 'shift(c2000, 2000)' out
+
+# The largest numbers, on the last date that can be asked for.
+cat > far <<'END'
+forecast 100000 days ahead
+source sales delay 100000 days
+far = shift_months(rolling_mean(shift(sales, -100000), 100000), -100000)
+input far
+END
+code=0
+"$PROGRAM" check far --on 9999-12-31 > out || code=$?
+[ "$code" = 1 ]
+grep -qF 'Smallest extra lag' out
+"$PROGRAM" dates far --on 9999-12-31 > out
+grep -qxF 'sales: available on 10547-07-31, 200,000 days too late' out
