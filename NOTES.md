@@ -18,3 +18,21 @@
 5. The dates that are shown for a column are exactly the ones that it draws on, and it's available on
    the day that its latest ingredient is.
 6. Definitions that the checker can't understand are refused, and never pass.
+
+## Other rules
+- A monthly total's delay is that of its ingredients. It exists on the later of its month's last day
+  and the day that its last ingredient does, so the total of a shifted column can come sooner than the
+  source's own.
+- The lag is for the whole input, in days, and is the largest that any forecast day needs.
+- A source has no default delay, and a file needs one `forecast` line and at least one input. Only a
+  file's first mistake is reported.
+- A number of days or months is at most 100,000, so a larger lag has to be written as several shifts. A
+  formula nests at most 200 deep.
+- Names are made of letters, digits and `_`, don't begin with a digit, and are case-sensitive.
+- A monthly forecast whose day is past the end of a month is made on that month's last day.
+- `--on` takes any date, even one that isn't in the schedule.
+- Without `--on`, a leak is shown on the first day from 2027-01-01 that needs all of its lag. Its share
+  of forecast days is rounded down.
+- A derivation leaves out the columns that are there in time.
+- A source or a column that no input uses can't be a leak. `check` names it as not checked.
+- `dates` exits with 0 even if a column is too late.
