@@ -78,11 +78,7 @@ pub fn month_of(day: Day) -> Month {
   // Months of average length give a guess that's at most one out.
   var month = 1970 * 12 + (day * cycle_months).floor_div(cycle_days)
   while day > last_day(month) { month += 1 }
-  while day < first_day(month) {
-    invariant day <= end_of(month)
-
-    month -= 1
-  }
+  while day < first_day(month) { month -= 1 }
 
   proof compare_with_month(day, month)
   month

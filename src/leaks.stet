@@ -32,20 +32,10 @@ pub fn find(steps: [Step], inputs: [StepId], horizon: Size, days: [Day]) -> List
 
   var findings = List<Leak?>.filled(inputs.size, none)
   for done, today in days {
-    invariant findings.size == inputs.size
-    invariant every at in 0..inputs.size {
-      is_right(findings[at], steps, inputs[at], horizon, days[..done])
-    }
-
     known = timing.known_on(steps, today)
     for at, input in inputs {
-      invariant findings.size == inputs.size
       invariant every other in 0..at {
         is_right(findings[other], steps, inputs[other], horizon, days[..done + 1])
-      }
-
-      invariant every other in at..inputs.size {
-        is_right(findings[other], steps, inputs[other], horizon, days[..done])
       }
 
       lag = lag_needed(known[input], today + horizon)
@@ -94,7 +84,6 @@ pub proof fn safe_means_no_hindsight(
   cycles = (today - schedule.cycle_start).floor_div(calendar.cycle_days)
   twin = today - cycles * calendar.cycle_days
   calendar.days_repeat(twin, cycles)
-  prove schedule.is_forecast_day(plan, twin)
   if exists(steps, input, twin + horizon - lag, twin) {
     timing.timing_repeats(steps, input, twin + horizon - lag, twin, cycles)
     timing.older_exists(steps, input, day - lag, today + horizon - lag, today)

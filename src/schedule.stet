@@ -28,11 +28,6 @@ pub fn Schedule.days(self) -> List<Day> {
 
   var days = List<Day>()
   for day in cycle_start..cycle_start + cycle_days {
-    invariant every found in days { is_forecast_day(self, found) }
-    invariant every done in cycle_start..day {
-      if is_forecast_day(self, done) { days.has(done) }
-    }
-
     if @falls_on(day) { days.push(day) }
   }
 

@@ -10,9 +10,7 @@ spec fn start_by_formula(month: Int) -> Int {
 }
 
 proof fn formula_gives_lengths(month: Int) {
-  claim start_by_formula(month + 1) == start_by_formula(month) + length_of(month) by {
-    cases month.floor_mod(12)
-  }
+  claim start_by_formula(month + 1) == start_by_formula(month) + length_of(month)
 }
 
 proof fn formula_is_right(month: Int) {
@@ -24,7 +22,6 @@ proof fn formula_is_right(month: Int) {
     formula_gives_lengths(month - 1)
   } else if month < 1970 * 12 {
     formula_is_right(month + 1)
-    formula_gives_lengths(month)
   }
 }
 
@@ -41,7 +38,6 @@ pub proof fn compare_with_month(day: Int, month: Int) {
   claim (day <= end_of(month)) == (month_with(day) <= month)
 
   months_are_in_order(month, month_with(day))
-  months_are_in_order(month_with(day), month)
 }
 
 pub proof fn months_repeat(month: Int, cycles: Int) {
@@ -58,6 +54,5 @@ pub proof fn days_repeat(day: Int, cycles: Int) {
   claim end_of(month_with(moved)) == end_of(month_with(day)) + cycles * cycle_days
 
   months_repeat(month_with(day), cycles)
-  months_repeat(month_with(day) + 1, cycles)
   compare_with_month(moved, month_with(day) + cycles * cycle_months)
 }

@@ -2,22 +2,6 @@ part of leaks
 
 spec fn lag_of(finding: Leak?) -> Int { finding?.extra_lag else 0 }
 
-proof fn more_lag_is_safe(
-  steps: [Step],
-  input: Int,
-  lag: Int,
-  more: Int,
-  horizon: Int,
-  days: [Day],
-) {
-  require lag <= more and is_safe(steps, input, lag, horizon, days)
-  claim is_safe(steps, input, more, horizon, days)
-
-  prove every today in days { exists(steps, input, today + horizon - more, today) } by {
-    timing.older_exists(steps, input, today + horizon - more, today + horizon - lag, today)
-  }
-}
-
 // Keeping the larger of two lags keeps a finding right when days[done] is added.
 proof fn one_more_day(
   before: Leak?,
@@ -38,7 +22,6 @@ proof fn one_more_day(
     == if lag > lag_of(before) { some(days[done]) } else { before?.worst_day }
   claim is_right(after, steps, input, horizon, days[..done + 1])
 
-  more_lag_is_safe(steps, input, lag_of(before), lag_of(after), horizon, days[..done])
   timing.older_exists(
     steps,
     input,

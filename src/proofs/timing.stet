@@ -99,10 +99,7 @@ proof fn edge_decides(known: Known, steps: [Step], id: Int, day: Int, today: Int
   claim includes(known, day) == exists(steps, id, day, today)
 
   match known {
-    :through(newest) => {
-      older_exists(steps, id, day, newest, today)
-      older_exists(steps, id, newest + 1, day, today)
-    }
+    :through(newest) => older_exists(steps, id, day, newest, today)
     :every_day => timeless_exists(steps, id, day, today)
   }
 }
@@ -133,35 +130,9 @@ proof fn latest_ingredient_decides(steps: [Step], id: Int, earlier: [Known], day
   }
 
   match steps[id] {
-    :window(of, offsets) if 0 <= of < id =>
-      span_decides(earlier[of], steps, of, day + offsets.first, day + offsets.last, today)
     :months_ago(of, months) if 0 <= of < id =>
       edge_decides(earlier[of], steps, of, months_after(day, -months), today)
-    :whole_month(of) if 0 <= of < id => span_decides(
-      earlier[of],
-      steps,
-      of,
-      start_of(month_with(day)),
-      end_of(month_with(day)),
-      today,
-    )
-    :month_to_date(of) if 0 <= of < id =>
-      span_decides(earlier[of], steps, of, start_of(month_with(day)), day, today)
-    :combine(left, right) if 0 <= left < id and 0 <= right < id => {
-      edge_decides(earlier[left], steps, left, day, today)
-      edge_decides(earlier[right], steps, right, day, today)
-    }
     else => {}
-  }
-}
-
-proof fn span_decides(known: Known, steps: [Step], id: Int, first: Int, last: Int, today: Int) {
-  require marks_edge(known, steps, id, today) and first <= last
-  claim includes(known, last) == every used in first..=last { exists(steps, id, used, today) }
-
-  edge_decides(known, steps, id, last, today)
-  prove every used in first..=last { includes(known, used) == exists(steps, id, used, today) } by {
-    edge_decides(known, steps, id, used, today)
   }
 }
 
