@@ -35,6 +35,40 @@ test "arithmetic keeps every ingredient" {
   expect steps_of("max(sales, price, 0)") == [:combine(0, 1), :constant, :combine(2, 3)]
 }
 
+// The names are written out as README.md gives them, and not taken from the code's own list.
+test "every statistic can end the name of every summary" {
+  statistic = each("total", "sum", "mean", "average", "median", "min", "max", "std", "count")
+  expect steps_of("rolling_{statistic}(sales, 5)") == [window(0, -4, 0)]
+  expect steps_of("centered_{statistic}(sales, 5)") == [window(0, -2, 2)]
+  expect steps_of("monthly_{statistic}(sales)") == [:whole_month(0)]
+  expect steps_of("month_to_date_{statistic}(sales)") == [:month_to_date(0)]
+}
+
+test "a function of one value keeps that value's timing" {
+  function = each("abs", "log", "exp", "sqrt")
+  expect steps_of("price * {function}(shift(sales, -1))") == [window(0, 1, 1), :combine(1, 2)]
+  expect steps_of("{function}(price, sales)") fails scan.ParseError { .. }
+}
+
+test "min and max keep every argument" {
+  function = each("min", "max")
+  expect steps_of("{function}(price, sales)") == [:combine(1, 0)]
+  expect steps_of("{function}(price, shift(sales, -1), sales)")
+    == [window(0, 1, 1), :combine(1, 2), :combine(3, 0)]
+  expect steps_of("{function}(sales)") fails scan.ParseError { .. }
+}
+
+test "functions nest from the inside out" {
+  expect steps_of("shift_months(monthly_max(rolling_std(shift(sales, 2) * price, 3)), 1)")
+    == [window(0, -2, -2), :combine(2, 1), window(3, -2, 0), :whole_month(4), :months_ago(5, 1)]
+}
+
+// `mean(sales)` would be the mean of all time, future included.
+test "a name that only resembles a function's is refused" {
+  name = each("mean", "total", "rolling", "rolling_", "_mean", "rolling_mode", "shift_sum", "Abs")
+  expect error_of("{name}(sales)") == "1: there's no function called {name}"
+}
+
 test "a mistake is refused, and located" {
   expect error_of("shift(sails, 7)") == "7: sails isn't defined above this line"
   expect error_of("yearly_total(sales)") == "1: there's no function called yearly_total"
@@ -52,5 +86,7 @@ test "numbers and nesting have limits" {
   expect error_of("shift(sales, -100000)") == "none"
   expect error_of("shift(sales, 100001)") == "14: this number is above the limit of 100,000"
   expect error_of("shift(sales, 99999999999999999999)").contains("above the limit")
+  expect steps_of("{"abs(".repeat(199)}1{")".repeat(199)}") == [:constant]
+  expect steps_of("{"abs(".repeat(200)}1{")".repeat(200)}") fails TooDeep {}
   expect steps_of("(".repeat(5000)) fails TooDeep {}
 }
