@@ -13,16 +13,38 @@ type Today = Int where 0 <= it <= 800
 
 type Source = daily(Days) | monthly(Days) | ahead(Days) | in_advance
 
+type Statistic = total | sum | mean | average | median | min | max | std | count
+type Unary = abs | log | exp | sqrt
+type Extreme = min | max
+
+table Operator | sign: Str {
+  plus         | "+"
+  minus        | "-"
+  times        | "*"
+  over         | "/"
+}
+
 type Formula =
   | shift(Back, Offset)
   | shift_months(Back, Months)
-  | rolling(Back, Days)
-  | centered(Back, Days)
-  | monthly_total(Back)
-  | month_to_date(Back)
+  | rolling(Back, Days, Statistic)
+  | centered(Back, Days, Statistic)
+  | monthly(Back, Statistic)
+  | month_to_date(Back, Statistic)
   | ratio(Back, Back)
+  | other(Pointwise)
 
-type Formulas = List<Formula> where it.size <= 6
+// These only use the day itself. They're one case of Formula so that they don't crowd out the rest.
+type Pointwise =
+  | renamed(Back)
+  | unary(Back, Unary)
+  | arithmetic(Back, Back, Operator)
+  | extreme(Back, Back, Back?, Extreme)
+
+// If `is_nested`, the formulas that use this one spell it out in place of its column's name.
+type Derived { formula: Formula, is_nested: Bool = false }
+
+type Formulas = List<Derived> where it.size <= 6
 
 // The columns are c0, c1 and so on, with the sources first. The last one is the input.
 type World { sources: [Source; 3], formulas: Formulas, horizon: Days }
@@ -42,22 +64,57 @@ fn World.text(self, schedule: Str = "") -> Text {
     text.add("source c{at} {publication}\n")
   }
 
-  for index, formula in @formulas {
-    at = index + 3
-    written = match formula {
-      :shift(back, days) => "shift(c{at - back}, {days})"
-      :shift_months(back, months) => "shift_months(c{at - back}, {months})"
-      :rolling(back, extra) => "rolling_mean(c{at - back}, {extra + 1})"
-      :centered(back, side) => "centered_mean(c{at - back}, {2 * side + 1})"
-      :monthly_total(back) => "monthly_total(c{at - back})"
-      :month_to_date(back) => "month_to_date_total(c{at - back})"
-      :ratio(left, right) => "c{at - left} / (1 + c{at - right})"
-    }
-
-    text.add("c{at} = {written}\n")
-  }
+  for at in 3..=@last() { text.add("c{at} = {@formula_text(at)}\n") }
 
   text
+}
+
+fn World.is_nested(self, at: Int) -> Bool { at >= 3 and @formulas[at - 3].is_nested }
+
+fn World.argument(self, at: Int) -> Text {
+  if @is_nested(at) { @formula_text(at) } else { "c{at}" }
+}
+
+fn World.formula_text(self, at: Int) -> Text {
+  match @formulas[at - 3].formula {
+    :shift(of, days) => "shift({@argument(at - of)}, {days})"
+    :shift_months(of, months) => "shift_months({@argument(at - of)}, {months})"
+    :rolling(of, extra, kind) => "rolling_{kind.name}({@argument(at - of)}, {extra + 1})"
+    :centered(of, side, kind) => "centered_{kind.name}({@argument(at - of)}, {2 * side + 1})"
+    :monthly(of, kind) => "monthly_{kind.name}({@argument(at - of)})"
+    :month_to_date(of, kind) => "month_to_date_{kind.name}({@argument(at - of)})"
+    :ratio(left, right) => "{@argument(at - left)} / (1 + {@argument(at - right)})"
+    :other(:renamed(of)) => @argument(at - of)
+    :other(:unary(of, function)) => "-{function.name}({@argument(at - of)})"
+    :other(:arithmetic(left, right, operator)) =>
+      "0.5*{@argument(at - left)}{operator.sign}{@argument(at - right)}"
+    :other(:extreme(first, second, third, function)) => {
+      more = if third is some(of) { ", {@argument(at - of)}" } else { "" }
+      "{function.name}({@argument(at - first)}, {@argument(at - second)}{more})"
+    }
+  }
+}
+
+fn Formula.arguments(self) -> List<Back> {
+  match self {
+    :shift(of, _) | :shift_months(of, _) | :rolling(of, _, _) | :centered(of, _, _) => [of]
+    :monthly(of, _) | :month_to_date(of, _) | :other(:renamed(of) | :unary(of, _)) => [of]
+    :ratio(a, b) | :other(:arithmetic(a, b, _) | :extreme(a, b, none, _)) => [a, b]
+    :other(:extreme(a, b, some(c), _)) => [a, b, c]
+  }
+}
+
+// The dates of its arguments that a formula's value for one date uses.
+fn Formula.dates_used(self, date: Date) -> List<Date> {
+  match self {
+    :shift(_, days) => [plus(date, -days)]
+    :shift_months(_, months) => [date.plus_months(-months) else panic("that's near 2027")]
+    :rolling(_, extra, _) => plus(date, -extra).through(date)
+    :centered(_, side, _) => plus(date, -side).through(plus(date, side))
+    :monthly(_, _) => month_start(date).through(month_end(date))
+    :month_to_date(_, _) => month_start(date).through(date)
+    :ratio(_, _) | :other(_) => [date]
+  }
 }
 
 // The dates of each source that a value uses, and the days that it has to wait for.
@@ -85,28 +142,14 @@ fn World.gather(self, at: Int, dates: [Date], edit facts: Facts) {
     return
   }
 
-  var needs = Map<Int, Set<Date>>()
+  formula = @formulas[at - 3].formula
+  var used = Set<Date>()
   for date in dates {
-    (back, used): (Int, List<Date>) = match @formulas[at - 3] {
-      :shift(of, days) => (of, [plus(date, -days)])
-      :shift_months(of, months) => (of, [date.plus_months(-months) else panic("that's near 2027")])
-      :rolling(of, extra) => (of, plus(date, -extra).through(date))
-      :centered(of, side) => (of, plus(date, -side).through(plus(date, side)))
-      :month_to_date(of) => (of, month_start(date).through(date))
-      :monthly_total(of) => {
-        facts.waits.push(month_end(date))
-        (of, month_start(date).through(month_end(date)))
-      }
-      :ratio(left, right) => {
-        needs.get_or_insert(right, Set()).add(date)
-        (left, [date])
-      }
-    }
-
-    needs.get_or_insert(back, Set()).extend(used)
+    used.extend(formula.dates_used(date))
+    if formula is :monthly(_, _) { facts.waits.push(month_end(date)) }
   }
 
-  for back, used in needs { @gather(at - back, used.keys(), edit facts) }
+  for back in formula.arguments() { @gather(at - back, used.keys(), edit facts) }
 }
 
 fn World.facts(self, at: Int, date: Date) -> Facts {
