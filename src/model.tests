@@ -46,7 +46,7 @@ type Derived { formula: Formula, is_nested: Bool = false }
 
 type Formulas = List<Derived> where it.size <= 6
 
-// The columns are c0, c1 and so on, with the sources first. The last one is the input.
+// The columns are c0, c1 and so on, with the sources first.
 type World { sources: [Source; 3], formulas: Formulas, horizon: Days }
 
 fn World.last(self) -> Int { 2 + @formulas.size }
@@ -117,51 +117,138 @@ fn Formula.dates_used(self, date: Date) -> List<Date> {
   }
 }
 
-// The dates of each source that a value uses, and the days that it has to wait for.
-type Facts { used: [Set<Date>; 3] = [Set(), Set(), Set()], waits: List<Date> = [] }
+// A day that something in a column's own line has to wait for.
+type Wait { column: Int, day: Date }
+
+// The dates of each column that some values use, and the days that they have to wait for.
+type Facts { used: List<Set<Date>>, waits: List<Wait> = [] }
+
+fn Facts.available(self) -> Date? { @waits.map(wait => wait.day).max() }
+fn Facts.is_late(self, today: Date) -> Bool { @waits.any(wait => wait.day > today) }
 
 fn plus(date: Date, days: Int) -> Date { date.plus_days(days) else panic("that's near 2027") }
 fn month_start(date: Date) -> Date { date.year_month().first_day() }
 fn month_end(date: Date) -> Date { date.year_month().last_day() }
 
-fn World.gather(self, at: Int, dates: [Date], edit facts: Facts) {
+fn Source.published(self, date: Date) -> Date? {
+  match self {
+    :daily(days) => plus(date, days)
+    :ahead(days) => plus(date, -days)
+    :monthly(days) => plus(month_end(date), days)
+    :in_advance => none
+  }
+}
+
+// `column` is the one whose line has this formula, which isn't `at` if the formula is nested.
+fn World.gather(self, at: Int, column: Int, dates: [Date], edit facts: Facts) {
+  if at == column { facts.used[at].extend(dates) }
   if at < 3 {
-    for date in dates {
-      facts.used[at].add(date)
-      match @sources[at] {
-        :daily(days) => facts.waits.push(plus(date, days))
-        :ahead(days) => facts.waits.push(plus(date, -days))
-        :in_advance => {}
-        :monthly(days) => {
-          facts.used[at].extend(month_start(date).through(month_end(date)))
-          facts.waits.push(plus(month_end(date), days))
-        }
+    source = @sources[at]
+    if source is :monthly(_) {
+      for date in dates {
+        facts.used[at].extend(month_start(date).through(month_end(date)))
       }
+    }
+
+    if dates.filter_map(date => source.published(date)).max() is some(day) {
+      facts.waits.push(Wait { column, day })
     }
 
     return
   }
 
   formula = @formulas[at - 3].formula
-  var used = Set<Date>()
-  for date in dates {
-    used.extend(formula.dates_used(date))
-    if formula is :monthly(_, _) { facts.waits.push(month_end(date)) }
+  used = Set.of(dates.flat_map(date => formula.dates_used(date))).keys()
+  for back in formula.arguments() {
+    @gather(at - back, if @is_nested(at - back) { column } else { at - back }, used, edit facts)
   }
 
-  for back in formula.arguments() { @gather(at - back, used.keys(), edit facts) }
+  if formula is :monthly(_, _) and dates.map(month_end).max() is some(day) {
+    facts.waits.push(Wait { column, day })
+  }
 }
 
-fn World.facts(self, at: Int, date: Date) -> Facts {
-  var facts = Facts {}
-  @gather(at, [date], edit facts)
+fn World.facts(self, at: Int, dates: [Date]) -> Facts {
+  var facts = Facts { used: List.filled(@last() + 1, Set()) }
+  @gather(at, at, dates, edit facts)
   facts
 }
 
-// Whether the input, with some extra lag, is late for the forecast that's made on `today`.
-fn World.is_late(self, today: Date, lag: Int) -> Bool {
-  @facts(@last(), plus(today, @horizon - lag)).waits.any(day => day > today)
+// Whether an input, with some extra lag, is late for the forecast that's made on `today`.
+fn World.is_late(self, input: Int, today: Date, lag: Int) -> Bool {
+  @facts(input, [plus(today, @horizon - lag)]).is_late(today)
 }
+
+fn World.derivation(self, input: Int, today: Date) -> Text {
+  target = plus(today, @horizon)
+  facts = @facts(input, [target])
+  available = facts.available() else panic("it's late")
+  var text = "      The forecast made on {today} for {target} can't have it until {available}:\n"
+  for at, used in reverse facts.used {
+    below = @facts(at, used.keys())
+    if not below.is_late(today) { continue }
+    text.add("        line {at + 2}: {@text().lines()[at + 1]}\n")
+    text.add("          needed for {written_as_runs(used)}\n")
+    event = if at < 3 { "that isn't all published" } else { "its month doesn't close" }
+    own_waits = below.waits.filter(wait => wait.column == at and wait.day > today)
+    for day in Set.of(own_waits.map(wait => wait.day)) {
+      text.add("          but {event} until {day}\n")
+    }
+  }
+
+  text
+}
+
+// What `check` says of an input that leaks, or none if it doesn't.
+fn World.leak(self, input: Int, days: [Date]) -> Text? {
+  late_days = days.filter(day => @is_late(input, day, 0))
+  var lag = 0, worst_day = try late_days.first()
+  for day in late_days {
+    while @is_late(input, day, lag) { (lag, worst_day) = (lag + 1, day) }
+  }
+
+  when = match 100 * late_days.size / days.size {
+    100 if days.size == 1 => "{worst_day}"
+    100 => "every forecast day"
+    0 => "under 1% of forecast days"
+    percent => "{percent}% of forecast days"
+  }
+
+  "LEAK  c{input}, on {when}\n{@derivation(input, worst_day)}"
+    + "      Smallest extra lag: {lag.with_noun("day", "days")}, as in shift(c{input}, {lag})\n"
+}
+
+// All that `check` prints. `scope` is the end of its last line.
+fn World.report(self, inputs: [Int], days: [Date], scope: Str = "") -> Text {
+  var passes = "", leaks = List<Text>()
+  for input in inputs {
+    if @leak(input, days) is some(leak) { leaks.push(leak) } else { passes.add("ok    c{input}\n") }
+  }
+
+  var paragraphs = copy leaks
+  if not passes.is_empty() { paragraphs.insert(0, passes) }
+  unused = List
+    .filled_by(@last() + 1, at => at)
+    .filter(at => inputs.all(input => @facts(input, days[..1]).used[at].is_empty()))
+    .map(at => "c{at}")
+  if not unused.is_empty() {
+    paragraphs.push("Not checked, since no input uses them: {unused.join(", ")}\n")
+  }
+
+  count = "{leaks.size.with_noun("leak", "leaks")} in {inputs.size.with_noun("input", "inputs")}"
+  paragraphs.push("{count}{scope}.\n")
+  paragraphs.join("\n")
+}
+
+// Picks columns, in any order and perhaps more than once.
+type Picks = List<u8> where it.size <= 4
+
+// The last column is always an input, since it tends to be the deepest.
+fn World.inputs(self, picks: Picks) -> List<Int> {
+  picks.map(pick => Int(pick) % (@last() + 1)) + [@last()]
+}
+
+fn input_line(inputs: [Int]) -> Text { "input {inputs.map(at => "c{at}").join(", ")}" }
 
 fn written_as_runs(dates: Set<Date>) -> Text {
   var runs = List<Text>()
@@ -190,8 +277,8 @@ test "every column's dates match the model" (world: World, offset: Today) {
   target = plus(today, world.horizon)
   var expected = "The forecast made on {today} is for {target}.\n"
   for at in 0..=world.last() {
-    facts = world.facts(at, target)
-    status = match facts.waits.max() {
+    facts = world.facts(at, [target])
+    status = match facts.available() {
       none => "known in advance"
       some(day) if day <= today => "available on {day}, in time"
       some(day) =>
@@ -199,7 +286,7 @@ test "every column's dates match the model" (world: World, offset: Today) {
     }
 
     expected.add("\nc{at}: {status}\n")
-    for source, used in facts.used {
+    for source, used in facts.used[..3] {
       if not used.is_empty() { expected.add("  c{source} for {written_as_runs(used)}\n") }
     }
   }
@@ -208,20 +295,13 @@ test "every column's dates match the model" (world: World, offset: Today) {
   expect listing.dates(file, today.day_number()) == expected
 }
 
-test "one day's verdict and lag match the model" (world: World, offset: Today) {
+test "one day's whole report matches the model" (world: World, picks: Picks, offset: Today) {
   today = date_of(offset)
-  report =
-    verdicts.check(definitions.read("{world.text()}input c{world.last()}"), today.day_number())
-  lag = lag_in(report)
-  expect not world.is_late(today, lag)
-  if lag == 0 { return }
-
-  expect world.is_late(today, lag - 1)
-  available =
-    world.facts(world.last(), plus(today, world.horizon)).waits.max() else panic("it's late")
-  expect report.text.contains("can't have it until {available}:")
-  expect report.text.lines()
-    .any(line => line.trim().starts_with("but") and line.ends_with("{available}"))
+  inputs = world.inputs(picks)
+  report = verdicts.check(definitions.read(world.text() + input_line(inputs)), today.day_number())
+  expect report.text
+    == world.report(Set.of(inputs).keys(), [today], ", for the forecast made on {today}")
+  expect report.has_leaks == inputs.any(input => world.is_late(input, today, 0))
 }
 
 type Nth = Int where 1 <= it <= 31
@@ -233,7 +313,7 @@ test "the suggested shift mends a leak, and a shorter one doesn't" (
 ) {
   text = world.text("on day {nth} of each month")
   lag = lag_after_shift(text, world.last(), 0)
-  expect not world.is_late(date_of(offset).with_day(nth), lag)
+  expect not world.is_late(world.last(), date_of(offset).with_day(nth), lag)
   expect lag_after_shift(text, world.last(), lag) == 0
   if lag > 0 { expect lag_after_shift(text, world.last(), lag - 1) == 1 }
 }
