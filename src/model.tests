@@ -321,3 +321,48 @@ test "the suggested shift mends a leak, and a shorter one doesn't" (
 fn lag_after_shift(text: Str, column: Int, days: Int) -> Int {
   lag_in(verdicts.check(definitions.read("{text}x = shift(c{column}, {days})\ninput x"), none))
 }
+
+// Every forecast day in the 400 years from 2027.
+fn schedule_of(is_forecast_day: fn(Date) -> Bool) -> List<Date> {
+  date_of(0).through(Date.of(2426, 12, 31) else panic("that's a date")).filter(is_forecast_day)
+}
+
+fn expect_same_report(world: World, inputs: [Int], schedule: Str, days: [Date]) {
+  report = verdicts.check(definitions.read(world.text(schedule) + input_line(inputs)), none)
+  expect report.text == world.report(inputs, days)
+  expect report.has_leaks == report.text.contains("LEAK")
+}
+
+// The model is asked about each of 4,800 forecast days, so these worlds are small.
+type SmallWorld = World where it.formulas.size <= 2
+
+test "a whole monthly schedule's report matches the model" (world: SmallWorld, nth: Nth) {
+  set_time_limit(120s)
+  days = schedule_of(day => day == day.with_day(nth))
+  expect_same_report(world, [world.last(), 0], "on day {nth} of each month", days)
+}
+
+// Generated inputs seldom leak on only some days. Here c1 is only safe on a month's last day, c4
+// leaks as a month begins, and c6 only when it looks back across a February of 28 days.
+test "inputs that leak on only some days match the model, on each kind of schedule" {
+  set_time_limit(120s)
+  world = World {
+    sources: [:in_advance, :monthly(0), :daily(4)],
+    formulas: [
+      Derived { formula: :monthly(1, :total), is_nested: true },
+      Derived { formula: :shift_months(1, 1) },
+      Derived { formula: :shift(3, -25) },
+      Derived { formula: :shift_months(1, 1) },
+    ],
+    horizon: 0,
+  }
+
+  (schedule, days) = match each(0..4) {
+    0 => ("every day", schedule_of(_ => true))
+    1 => ("every Wednesday", schedule_of(day => day.weekday() == 3))
+    2 => ("on day 3 of each month", schedule_of(day => day == day.with_day(3)))
+    else => ("on day 29 of each month", schedule_of(day => day == day.with_day(29)))
+  }
+
+  expect_same_report(world, [6, 0, 1, 4], schedule, days)
+}
