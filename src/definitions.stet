@@ -2,19 +2,24 @@
 import scan { Scanner }
 import ./formula
 import ./schedule { DayOfMonth, Schedule, Weekday }
-import ./timing { Publication, Step, StepId }
+import ./timing { Publication, Step, StepId, are_sound }
 import ./words { Count }
 
 // A source or a derived column. It owns the steps from `first_step` to `step`, which is its value.
 pub data Column { name: Text, line: Int, statement: Text, first_step: StepId, step: StepId }
 
-pub data Definitions {
-  horizon: Count,  // How many days after it's made the forecast is for.
-  schedule: Schedule,
-  steps: List<Step>,
-  columns: List<Column>,
-  inputs: List<Column>,
+pub spec fn Column.is_within(self, steps: [Step]) -> Bool { 0 <= @first_step <= @step < steps.size }
+
+pub type Definitions {
+  pub readonly horizon: Count,  // How many days after it's made the forecast is for.
+  pub readonly schedule: Schedule,
+  pub readonly steps: List<Step>,
+  pub readonly columns: List<Column>,
+  pub readonly inputs: List<Column>,
 }
+  claim are_sound(@steps)
+  claim every column in @columns { column.is_within(@steps) }
+  claim every input in @inputs { input.is_within(@steps) }
 
 // The sources and columns that no input depends on.
 pub fn Definitions.unused_columns(self) -> List<Column> {
@@ -47,12 +52,20 @@ type Reader {
   inputs: Map<Text, Column> = Map(),
 }
 
+spec fn Reader.is_sound(self) -> Bool {
+  formula.can_build_on(@steps, @values)
+    and every _, column in @columns { column.is_within(@steps) }
+    and every _, input in @inputs { input.is_within(@steps) }
+}
+
 pub fn read(text: Str) -> Definitions {
   // A file that gives nothing to check can't pass.
   claim if succeeds { not result.inputs.is_empty() }
 
   var reader = Reader {}
   for index, line in text.trim_prefix("\u{feff}").lines() {
+    invariant reader.is_sound()
+
     (statement, _) = line.cut('#')
     if statement.is_blank() { continue }
     reader.read_statement(statement, index + 1) catch e {
@@ -76,6 +89,9 @@ fn missing(example: Str) -> Mistake {
 }
 
 fn Reader.read_statement(edit self, statement: Str, line_number: Int) {
+  proved require @is_sound()
+  claim if succeeds { @is_sound() }
+
   var line = scan.new(statement)
   first_step = @steps.size
   if is_column(line) {

@@ -1,6 +1,6 @@
 // Reads a column's formula, such as `rolling_mean(shift(sales, 7), 28) / 2`, into steps.
 import scan { Scanner }
-import ./timing { Span, Step, StepId }
+import ./timing { Span, Step, StepId, are_sound }
 import ./words
 
 type Function =
@@ -44,10 +44,17 @@ fn function_named(name: Str) -> Function? {
   plain_function(name)
 }
 
+pub spec fn can_build_on(steps: [Step], names: Map<Text, StepId>) -> Bool {
+  are_sound(steps) and every _, id in names { 0 <= id < steps.size }
+}
+
 // Adds a formula's steps, and returns the one that gives its value. `names` has the step of each
 // source and column that it may use.
 pub fn read(edit line: Scanner, edit steps: List<Step>, names: Map<Text, StepId>) -> StepId {
   max_depth 200
+  proved require can_build_on(steps, names)
+  claim if succeeds { are_sound(steps) and (old steps).is_prefix_of(steps) }
+  claim if succeeds { 0 <= result < steps.size }
 
   // Arithmetic needs both of its sides, so the order of operations makes no difference to timing.
   var value = read_operand(edit line, edit steps, names)
@@ -60,6 +67,10 @@ pub fn read(edit line: Scanner, edit steps: List<Step>, names: Map<Text, StepId>
 }
 
 fn read_operand(edit line: Scanner, edit steps: List<Step>, names: Map<Text, StepId>) -> StepId {
+  proved require can_build_on(steps, names)
+  claim if succeeds { are_sound(steps) and (old steps).is_prefix_of(steps) }
+  claim if succeeds { 0 <= result < steps.size }
+
   _ = line.eat_token("-")
   if line.eat_token("(") {
     value = read(edit line, edit steps, names)
@@ -95,6 +106,10 @@ fn read_arguments(
   edit steps: List<Step>,
   names: Map<Text, StepId>,
 ) -> StepId {
+  proved require can_build_on(steps, names)
+  claim if succeeds { are_sound(steps) and (old steps).is_prefix_of(steps) }
+  claim if succeeds { 0 <= result < steps.size }
+
   var of = read(edit line, edit steps, names)
   match function {
     :shift => {
@@ -114,6 +129,8 @@ fn read_arguments(
       // A lone argument could be meant as the extreme of all time, which isn't checked.
       line.expect_token(",")
       loop {
+        invariant are_sound(steps) and (old steps).is_prefix_of(steps) and 0 <= of < steps.size
+
         other = read(edit line, edit steps, names)
         of = add(edit steps, :combine(of, other))
         if not line.eat_token(",") { return of }

@@ -25,6 +25,17 @@ pub type Step =
   | month_to_date(of: StepId)
   | combine(left: StepId, right: StepId)
 
+// Whether each step refers only to steps that come before it, so that none is missing or circular.
+pub spec fn are_sound(steps: [Step]) -> Bool {
+  every id, step in steps {
+    match step {
+      :constant | :source(_) => true
+      :window(of, _) | :months_ago(of, _) | :whole_month(of) | :month_to_date(of) => 0 <= of < id
+      :combine(left, right) => 0 <= left < id and 0 <= right < id
+    }
+  }
+}
+
 // The spec's rules: whether a step's value for `day` exists on `today`. A derived value exists when
 // every one of its ingredients does.
 pub spec fn exists(steps: [Step], id: Int, day: Int, today: Int) -> Bool {
