@@ -54,7 +54,9 @@ type Reader {
 
 spec fn Reader.is_sound(self) -> Bool {
   formula.can_build_on(@steps, @values)
-    and every _, column in @columns { column.is_within(@steps) }
+    and every name, column in @columns {
+      column.is_within(@steps) and @values.get(name) == column.step
+    }
     and every _, input in @inputs { input.is_within(@steps) }
 }
 
@@ -93,19 +95,12 @@ fn Reader.read_statement(edit self, statement: Str, line_number: Int) {
   claim if succeeds { @is_sound() }
 
   var line = scan.new(statement)
-  first_step = @steps.size
   if is_column(line) {
-    name = @read_new_name(edit line)
-    line.expect_token("=")
-    value = formula.read(edit line, edit @steps, @values)
-
-    // A column that only renames another still needs a step of its own.
-    if value < first_step { @steps.push(formula.shift(value, 0)) }
-    @define(name, statement, line_number, first_step)
+    @read_column(edit line, statement, line_number)
   } else if words.eat(edit line, "source") {
     name = @read_new_name(edit line)
     @steps.push(:source(read_publication(edit line)))
-    @define(name, statement, line_number, first_step)
+    @define(name, statement, line_number, @steps.size - 1)
   } else if words.eat(edit line, "input") {
     @read_inputs(edit line)
   } else if words.eat(edit line, "forecast") {
@@ -118,6 +113,28 @@ fn Reader.read_statement(edit self, statement: Str, line_number: Int) {
   }
 
   if line.skip_to_token() is not none { fail line.error("expected the end of the line") }
+}
+
+fn Reader.read_column(edit self, edit line: Scanner, statement: Str, line_number: Int) {
+  proved require @is_sound()
+  claim if succeeds { @is_sound() }
+
+  // The new column stands for its whole formula, and not for a part of it.
+  claim if succeeds {
+    any Reader.read_new_name returned name {
+      @columns.get(name) is some(column)
+        and formula.keeps_everything(@steps, column.step, old @steps.size)
+    }
+  }
+
+  first_step = @steps.size
+  name = @read_new_name(edit line)
+  line.expect_token("=")
+  value = formula.read(edit line, edit @steps, @values)
+
+  // A column that only renames another still needs a step of its own.
+  if value < first_step { _ = formula.add(edit @steps, formula.shift(value, 0)) }
+  @define(name, statement, line_number, first_step)
 }
 
 // No word is reserved, so a column can be called `forecast`.

@@ -1,6 +1,6 @@
 // Reads a column's formula, such as `rolling_mean(shift(sales, 7), 28) / 2`, into steps.
 import scan { Scanner }
-import ./timing { Span, Step, StepId, are_sound }
+import ./timing { Span, Step, StepId, are_sound, depends_on }
 import ./words
 
 type Function =
@@ -48,17 +48,28 @@ pub spec fn can_build_on(steps: [Step], names: Map<Text, StepId>) -> Bool {
   are_sound(steps) and every _, id in names { 0 <= id < steps.size }
 }
 
+// Whether `value` depends on all that's been read: each name that was looked up, and each step that
+// was added from `first_step` on. An ingredient that was dropped could leak unnoticed.
+pub spec fn keeps_everything(steps: [Step], value: Int, first_step: Int) -> Bool {
+  0 <= value < steps.size
+    and every look_up returned id { depends_on(steps, value, id) }
+    and every id in first_step..steps.size { depends_on(steps, value, id) }
+}
+
 // Adds a formula's steps, and returns the one that gives its value. `names` has the step of each
 // source and column that it may use.
 pub fn read(edit line: Scanner, edit steps: List<Step>, names: Map<Text, StepId>) -> StepId {
   max_depth 200
   proved require can_build_on(steps, names)
   claim if succeeds { are_sound(steps) and (old steps).is_prefix_of(steps) }
-  claim if succeeds { 0 <= result < steps.size }
+  claim if succeeds { keeps_everything(steps, result, old steps.size) }
 
   // Arithmetic needs both of its sides, so the order of operations makes no difference to timing.
   var value = read_operand(edit line, edit steps, names)
   while line.eat_token("+") or line.eat_token("-") or line.eat_token("*") or line.eat_token("/") {
+    invariant are_sound(steps) and (old steps).is_prefix_of(steps)
+    invariant keeps_everything(steps, value, old steps.size)
+
     right = read_operand(edit line, edit steps, names)
     value = add(edit steps, :combine(value, right))
   }
@@ -69,7 +80,7 @@ pub fn read(edit line: Scanner, edit steps: List<Step>, names: Map<Text, StepId>
 fn read_operand(edit line: Scanner, edit steps: List<Step>, names: Map<Text, StepId>) -> StepId {
   proved require can_build_on(steps, names)
   claim if succeeds { are_sound(steps) and (old steps).is_prefix_of(steps) }
-  claim if succeeds { 0 <= result < steps.size }
+  claim if succeeds { keeps_everything(steps, result, old steps.size) }
 
   _ = line.eat_token("-")
   if line.eat_token("(") {
@@ -90,14 +101,19 @@ fn read_operand(edit line: Scanner, edit steps: List<Step>, names: Map<Text, Ste
     fail line.error_at(at, "expected a name, a number or a function")
   }
 
-  if not line.eat_token("(") {
-    return names.get(name) else fail line.error_at(at, "{name} isn't defined above this line")
-  }
+  if not line.eat_token("(") { return look_up(name, names, line, at) }
 
   function = function_named(name) else fail line.error_at(at, "there's no function called {name}")
   value = read_arguments(function, edit line, edit steps, names)
   line.expect_token(")")
   value
+}
+
+fn look_up(name: Str, names: Map<Text, StepId>, line: Scanner, at: Size) -> StepId {
+  claim succeeds == names.has(name)
+  claim if succeeds { names.get(name) == result }
+
+  names.get(name) else fail line.error_at(at, "{name} isn't defined above this line")
 }
 
 fn read_arguments(
@@ -108,7 +124,7 @@ fn read_arguments(
 ) -> StepId {
   proved require can_build_on(steps, names)
   claim if succeeds { are_sound(steps) and (old steps).is_prefix_of(steps) }
-  claim if succeeds { 0 <= result < steps.size }
+  claim if succeeds { keeps_everything(steps, result, old steps.size) }
 
   var of = read(edit line, edit steps, names)
   match function {
@@ -129,7 +145,8 @@ fn read_arguments(
       // A lone argument could be meant as the extreme of all time, which isn't checked.
       line.expect_token(",")
       loop {
-        invariant are_sound(steps) and (old steps).is_prefix_of(steps) and 0 <= of < steps.size
+        invariant are_sound(steps) and (old steps).is_prefix_of(steps)
+        invariant keeps_everything(steps, of, old steps.size)
 
         other = read(edit line, edit steps, names)
         of = add(edit steps, :combine(of, other))
@@ -158,6 +175,8 @@ fn read_window(edit line: Scanner, is_centered: Bool) -> Span {
 pub fn shift(of: StepId, days: Int) -> Step { :window(of, Span { first: -days, last: -days }) }
 
 pub fn add(edit steps: List<Step>, step: Step) -> StepId {
+  claim steps == old steps + [step] and (old steps).is_prefix_of(steps) and result == old steps.size
+
   steps.push(step)
   steps.size - 1
 }

@@ -36,6 +36,25 @@ pub spec fn are_sound(steps: [Step]) -> Bool {
   }
 }
 
+pub spec fn is_made_from(step: Step, ingredient: Int) -> Bool {
+  match step {
+    :constant | :source(_) => false
+    :window(of, _) | :months_ago(of, _) | :whole_month(of) | :month_to_date(of) => ingredient == of
+    :combine(left, right) => ingredient == left or ingredient == right
+  }
+}
+
+// Whether one step goes into another, through any number of steps between them.
+pub spec fn depends_on(steps: [Step], id: Int, ingredient: Int) -> Bool {
+  decreases max(id, 0)
+  claim if result { 0 <= ingredient <= id < steps.size }
+
+  if not 0 <= id < steps.size { return false }
+  id == ingredient or any of in 0..id {
+    is_made_from(steps[id], of) and depends_on(steps, of, ingredient)
+  }
+}
+
 // The spec's rules: whether a step's value for `day` exists on `today`. A derived value exists when
 // every one of its ingredients does.
 pub spec fn exists(steps: [Step], id: Int, day: Int, today: Int) -> Bool {

@@ -179,3 +179,21 @@ pub proof fn timing_repeats(steps: [Step], id: Int, day: Int, today: Int, cycles
     else => {}
   }
 }
+
+// Adding steps doesn't change what the earlier ones depend on.
+pub proof fn dependence_lasts(before: [Step], after: [Step], id: Int, ingredient: Int) {
+  decreases max(id, 0)
+
+  about before.is_prefix_of(after), depends_on(before, id, ingredient)
+  claim if before.is_prefix_of(after) and depends_on(before, id, ingredient) {
+    depends_on(after, id, ingredient)
+  }
+
+  prove every of in 0..id {
+    if before.is_prefix_of(after) and depends_on(before, of, ingredient) {
+      depends_on(after, of, ingredient)
+    }
+  } by {
+    dependence_lasts(before, after, of, ingredient)
+  }
+}
