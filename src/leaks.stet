@@ -7,7 +7,7 @@ import ./timing { Known, Step, StepId, exists }
 
 pub data Leak {
   extra_lag: Int,      // In days.
-  worst_day: Day,      // A forecast day that needs all of that lag.
+  worst_day: Day,      // The first forecast day that needs all of that lag.
   leaking_days: Size,  // How many of the forecast days it leaks on.
 }
 
@@ -19,10 +19,15 @@ pub spec fn is_safe(steps: [Step], input: Int, lag: Int, horizon: Int, days: [Da
 
 pub spec fn is_right(finding: Leak?, steps: [Step], input: Int, horizon: Int, days: [Day]) -> Bool {
   leak = finding else return is_safe(steps, input, 0, horizon, days)
+  too_short = leak.extra_lag - 1
+  first_miss =
+    days.find_where(today => not exists(steps, input, today + horizon - too_short, today))
   leak.extra_lag > 0
     and is_safe(steps, input, leak.extra_lag, horizon, days)
     and days.has(leak.worst_day)
-    and not exists(steps, input, leak.worst_day + horizon - (leak.extra_lag - 1), leak.worst_day)
+    and not exists(steps, input, leak.worst_day + horizon - too_short, leak.worst_day)
+    and first_miss == days.find(leak.worst_day)
+    and leak.leaking_days == days.count(today => not exists(steps, input, today + horizon, today))
 }
 
 // Returns each input's leak, or none if it's safe on all of the forecast days.

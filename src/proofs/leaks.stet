@@ -20,13 +20,29 @@ proof fn one_more_day(
   require lag_of(after) == max(lag_of(before), lag)
   require after?.worst_day
     == if lag > lag_of(before) { some(days[done]) } else { before?.worst_day }
+  require (after?.leaking_days else 0) == (before?.leaking_days else 0) + min(lag, 1)
   claim is_right(after, steps, input, horizon, days[..done + 1])
 
-  timing.older_exists(
-    steps,
-    input,
-    days[done] + horizon - lag_of(after),
-    days[done] + horizon - lag,
-    days[done],
-  )
+  today = days[done]
+  target = today + horizon
+  timing.older_exists(steps, input, target - lag_of(after), target - lag, today)
+  timing.older_exists(steps, input, target - (lag - 1), target, today)
+  prove days[..done + 1] == days[..done] + [today]
+
+  // The earlier days were mended by a shorter lag, so none of them is the first to need this one.
+  if lag > lag_of(before) {
+    prove every day in days[..done] {
+      exists(steps, input, day + horizon - (lag - 1), day)
+        and exists(steps, input, day + horizon - lag, day)
+    } by {
+      timing.older_exists(
+        steps,
+        input,
+        day + horizon - (lag - 1),
+        day + horizon - lag_of(before),
+        day,
+      )
+      timing.older_exists(steps, input, day + horizon - lag, day + horizon - lag_of(before), day)
+    }
+  }
 }
