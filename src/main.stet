@@ -42,6 +42,18 @@ fn print(text: Str) {
 }
 
 fn run(command: Command) -> u8 {
+  // `check` prints the report on the file and the day that were asked for, and its exit code
+  // agrees.
+  claim if succeeds and command is :check(path, options) {
+    any verdicts.check(file, day) returned report {
+      last load(path) returned loaded
+        and identical(loaded, file)
+        and day == options.on?.day_number()
+        and io.printed() == report.text
+        and result == if report.has_leaks { 1 } else { 0 }
+    }
+  }
+
   match command {
     :check(path, options) => {
       file = load(path)
