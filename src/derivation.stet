@@ -7,9 +7,11 @@ import ./timing
 // The lines that explain why `input` isn't there for the forecast that's made on `today`. Columns
 // that are there in time are left out.
 pub fn explain(file: Definitions, input: Column, today: Day) -> List<Text> {
+  proved require input.is_within(file.steps)
+
   target = today + file.horizon
   trace = ingredients.trace(file.steps, input.step, target)
-  available = trace.available_on(file.steps) else panic("a leak waits for something")
+  available = trace.available_on() else panic("a leak waits for something")
   known = timing.known_on(file.steps[..=input.step], today)
 
   var lines: List<Text> = [
@@ -33,7 +35,7 @@ pub fn explain(file: Definitions, input: Column, today: Day) -> List<Text> {
 fn causes(file: Definitions, trace: Trace, column: Column, today: Day) -> List<Text> {
   var lines = List<Text>()
   for id in column.first_step..=column.step {
-    day = trace.waits_for(file.steps, id) else continue
+    day = trace.waits_for(id) else continue
     if day <= today { continue }
     event = if file.steps[id] is :whole_month(_) {
       "its month doesn't close"

@@ -2,7 +2,7 @@
 part proofs/ingredients
 
 import ./calendar { Day, end_of, first_day, last_day, month_of, month_with, months_after, start_of }
-import ./timing { Span, Step, StepId }
+import ./timing { Span, Step, StepId, are_sound, is_made_from }
 
 // A set of days, as spans in order with gaps between them.
 pub type Dates = List<Span>
@@ -36,49 +36,101 @@ pub spec fn last_read(step: Step, day: Int) -> Int {
   }
 }
 
-// For each step up to the one that was traced, the days whose values it needs.
-pub type Trace { needed: List<Dates> }
+// Whether step `id`'s value for `day` is, or is worked out from, `ingredient`'s value for `used`.
+pub spec fn draws_on(steps: [Step], id: Int, day: Int, ingredient: Int, used: Int) -> Bool {
+  decreases max(id, 0)
+  claim if result { 0 <= ingredient <= id < steps.size }
+
+  if not 0 <= id < steps.size { return false }
+  (id == ingredient and day == used) or any of in 0..id {
+    is_made_from(steps[id], of)
+      and any between in first_read(steps[id], day)..=last_read(steps[id], day) {
+        draws_on(steps, of, between, ingredient, used)
+      }
+  }
+}
+
+// What step `id`'s value for `day` draws on.
+pub type Trace {
+  pub readonly steps: [Step],
+  pub readonly id: StepId,
+  pub readonly day: Day,
+  needed: List<Dates>,  // For each step up to that one, the days whose values it needs.
+}
+  claim are_sound(@steps) and 0 <= @id < @steps.size and @needed.size == @id + 1
+  claim is_traced(@needed, @steps, @id, @day, 0)
+
+pub spec fn Trace.needs(self, id: Int, used: Int) -> Bool { draws_on(@steps, @id, @day, id, used) }
 
 pub fn trace(steps: [Step], id: StepId, day: Day) -> Trace {
+  proved require are_sound(steps) and 0 <= id < steps.size
+  claim result.steps == steps and result.id == id and result.day == day
+
   var needed = List<Dates>.filled(id + 1, [])
   needed[id].push(Span { first: day, last: day })
 
   // Going backward reaches a step after all that use it, so a shared one is only followed once.
-  for at in reverse 0..=id {
-    if needed[at].is_empty() { continue }
-    dates = merged(replace(edit needed[at], []))
-    match steps[at] {
-      :constant | :source(_) => {}
-      :window(of, _) | :months_ago(of, _) | :whole_month(of) | :month_to_date(of) =>
-        needed[of].append(days_read(steps[at], dates))
-      :combine(left, right) => {
-        needed[left].extend(dates)
-        needed[right].extend(dates)
-      }
-    }
+  for at in reverse 0..id + 1 {
+    invariant needed.size == id + 1 and is_traced(needed, steps, id, day, at)
 
-    // A monthly source has one figure, which covers the whole month.
-    needed[at] = if steps[at] is :source(:monthly(_)) {
-      merged(dates.map(whole_months))
-    } else {
-      dates
-    }
+    spec before = needed
+    follow(steps[at], at, edit needed)
+    proof one_more_step(before, needed, steps, id, day, at)
   }
 
-  Trace { needed }
+  Trace { steps, id, day, needed }
 }
 
-pub fn Trace.dates(self, id: StepId) -> [Span] { @needed[id] }
+// Merges the dates that the step at `at` is needed for, and adds what it reads to its ingredients'.
+fn follow(step: Step, at: StepId, edit needed: List<Dates>) {
+  proved require not is_made_from(step, at)
+  claim follows_step(old needed, needed, step, at)
+
+  if needed[at].is_empty() { return }
+  needed[at] = merged(replace(edit needed[at], []))
+  match step {
+    :constant | :source(_) => {}
+    :window(of, _) | :months_ago(of, _) | :whole_month(of) | :month_to_date(of) => {
+      used = days_read(step, needed[at])
+      needed[of].append(used)
+    }
+    :combine(left, right) => {
+      used = days_read(step, needed[at])
+      needed[left].extend(used)
+      needed[right].append(used)
+    }
+  }
+}
+
+// The dates to show for a step. A monthly source has one figure, which covers the whole month.
+pub spec fn Trace.shows(self, id: Int, day: Int) -> Bool {
+  if @steps.get(id) is not some(:source(:monthly(_))) { return @needs(id, day) }
+  any used in start_of(month_with(day))..=end_of(month_with(day)) { @needs(id, used) }
+}
+
+pub fn Trace.dates(self, id: StepId) -> Dates {
+  claim every day: Day { covers(result, day) == @shows(id, day) }
+  claim are_apart(result)
+
+  proof is_exact(self, id)
+  if @steps[id] is not :source(:monthly(_)) { return @needed[id] }
+  months = days_read(:whole_month(id), @needed[id])
+  prove every day: Day { covers(months, day) == @shows(id, day) } by {
+    whole_months_are_read(months, :whole_month(id), @needed[id], day)
+  }
+
+  merged(months)
+}
 
 pub fn Trace.newest(self, id: StepId) -> Day? { @needed[id].last()?.last }
 
 // The day that a step itself waits for, whatever its ingredients do: a source's publication or a
 // month's close.
-pub fn Trace.waits_for(self, steps: [Step], id: StepId) -> Day? {
+pub fn Trace.waits_for(self, id: StepId) -> Day? {
   newest = try @newest(id)
-  match steps[id] {
+  match @steps[id] {
     :source(:daily(delay)) => newest + delay
-    :source(:monthly(delay)) => newest + delay
+    :source(:monthly(delay)) => last_day(month_of(newest)) + delay
     :whole_month(_) => last_day(month_of(newest))
     :source(:in_advance) | :constant => none
     :window(_, _) | :months_ago(_, _) | :month_to_date(_) | :combine(_, _) => none
@@ -86,10 +138,10 @@ pub fn Trace.waits_for(self, steps: [Step], id: StepId) -> Day? {
 }
 
 // The day on which the traced value comes to exist, or none if it's known in advance.
-pub fn Trace.available_on(self, steps: [Step]) -> Day? {
+pub fn Trace.available_on(self) -> Day? {
   var latest: Day? = none
   for id in 0..@needed.size {
-    day = @waits_for(steps, id) else continue
+    day = @waits_for(id) else continue
     latest = max(latest else day, day)
   }
 

@@ -5,7 +5,7 @@ import ./helpers { on }
 fn traced(formula: Str, day: Str, publication: Str = "delay 2 days") -> Text {
   file = definitions.read("forecast 0 days ahead\nsource s {publication}\nx = {formula}\ninput x")
   found = trace(file.steps, file.inputs[0].step, on(day))
-  available = found.available_on(file.steps).map(date => calendar.format(date)) else "any day"
+  available = found.available_on().map(date => calendar.format(date)) else "any day"
   "{format(found.dates(0))}; {available}"
 }
 

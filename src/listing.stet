@@ -10,7 +10,7 @@ pub fn dates(file: Definitions, today: Day) -> Text {
   var text = "The forecast made on {calendar.format(today)} is for {calendar.format(target)}.\n"
   for column in file.columns {
     trace = ingredients.trace(file.steps, column.step, target)
-    text.add("\n{column.name}: {availability(trace.available_on(file.steps), today)}\n")
+    text.add("\n{column.name}: {availability(trace.available_on(), today)}\n")
     for source in sources {
       if source.step > column.step { break }
       used = trace.dates(source.step)

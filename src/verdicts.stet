@@ -116,6 +116,7 @@ fn days_to_check(file: Definitions, only_day: Day?) -> List<Day> {
 }
 
 fn describe(file: Definitions, input: Column, leak: Leak, day_count: Size) -> Text {
+  proved require input.is_within(file.steps)
   claim states_leak(result, input.name, leak.extra_lag)
 
   extra = leak.extra_lag.with_noun("day", "days")

@@ -84,3 +84,134 @@ proof fn one_more_span(spans: [Span], more: [Span], step: Step, dates: [Span], s
   claim has_all_reads(spans + more, step, dates + [span])
   claim has_only_reads(spans + more, step, dates + [span])
 }
+
+proof fn whole_months_are_read(months: [Span], step: Step, dates: [Span], day: Int) {
+  require step is :whole_month(_)
+  require has_all_reads(months, step, dates) and has_only_reads(months, step, dates)
+  claim covers(months, day)
+    == any used in start_of(month_with(day))..=end_of(month_with(day)) { covers(dates, used) }
+
+  prove every used: Day { reads(step, used, day) == reads(step, day, used) } by {
+    calendar.compare_with_month(used, month_with(day))
+    calendar.compare_with_month(day, month_with(used))
+  }
+}
+
+// Whether all that a step reads for its needed dates is among its ingredients' needed dates.
+spec fn is_followed(needed: [Dates], step: Step, at: Int) -> Bool {
+  0 <= at < needed.size and are_apart(needed[at]) and every of in 0..needed.size {
+    if is_made_from(step, of) { has_all_reads(needed[of], step, needed[at]) }
+  }
+}
+
+// What `trace` keeps true: it starts from the right day, has no date that isn't drawn on, and has
+// followed the steps from `first_done` on.
+spec fn is_traced(needed: [Dates], steps: [Step], id: Int, day: Int, first_done: Int) -> Bool {
+  0 <= id < min(needed.size, steps.size)
+    and covers(needed[id], day)
+    and every at in 0..=id {
+      every used: Day {
+        if covers(needed[at], used) { draws_on(steps, id, day, at, used) }
+      }
+    }
+    and every at in max(first_done, 0)..=id { is_followed(needed, steps[at], at) }
+}
+
+spec fn follows_step(before: [Dates], after: [Dates], step: Step, at: Int) -> Bool {
+  before.size == after.size
+    and is_followed(after, step, at)
+    and every of in 0..after.size {
+      if of != at and not is_made_from(step, of) { after[of] == before[of] }
+    }
+    and every of in 0..after.size {
+      every used: Day {
+        if covers(before[of], used) {
+          covers(after[of], used)
+        } else if covers(after[of], used) {
+          is_made_from(step, of)
+            and any span in after[at] { is_read_for(step, span.first, span.last, used) }
+        }
+      }
+    }
+}
+
+proof fn one_more_step(before: [Dates], after: [Dates], steps: [Step], id: Int, day: Int, at: Int) {
+  require are_sound(steps) and 0 <= at <= id and before.size == id + 1
+  require is_traced(before, steps, id, day, at + 1) and follows_step(before, after, steps[at], at)
+  claim is_traced(after, steps, id, day, at)
+
+  prove every of in 0..=id {
+    every used: Day {
+      if covers(after[of], used) { draws_on(steps, id, day, of, used) }
+    }
+  } by {
+    prove every between: Day {
+      if covers(after[at], between)
+          and is_made_from(steps[at], of)
+          and reads(steps[at], between, used) {
+        draws_on(steps, id, day, of, used)
+      }
+    } by {
+      prove draws_on(steps, of, used, of, used)
+      prove draws_on(steps, at, between, of, used)
+      draws_through(steps, id, day, at, between, of, used)
+    }
+  }
+}
+
+// A value draws on all that its ingredients draw on.
+proof fn draws_through(
+  steps: [Step],
+  id: Int,
+  day: Int,
+  middle: Int,
+  between: Int,
+  ingredient: Int,
+  used: Int,
+) {
+  require draws_on(steps, id, day, middle, between)
+  require draws_on(steps, middle, between, ingredient, used)
+  decreases max(id, 0)
+  claim draws_on(steps, id, day, ingredient, used)
+
+  prove every of in 0..id {
+    every next in first_read(steps[id], day)..=last_read(steps[id], day) {
+      if draws_on(steps, of, next, middle, between) { draws_on(steps, of, next, ingredient, used) }
+    }
+  } by {
+    draws_through(steps, of, next, middle, between, ingredient, used)
+  }
+}
+
+// A finished trace has all that its own dates draw on.
+proof fn nothing_is_missed(found: Trace, id: Int, day: Int, ingredient: Int, used: Int) {
+  spec steps = found.steps
+
+  require 0 <= id <= found.id and covers(found.needed[id], day)
+  require draws_on(steps, id, day, ingredient, used)
+  decreases id
+
+  claim covers(found.needed[ingredient], used)
+
+  prove every of in 0..id {
+    every next in first_read(steps[id], day)..=last_read(steps[id], day) {
+      if is_made_from(steps[id], of) and draws_on(steps, of, next, ingredient, used) {
+        covers(found.needed[ingredient], used)
+      }
+    }
+  } by {
+    nothing_is_missed(found, of, next, ingredient, used)
+  }
+}
+
+proof fn is_exact(found: Trace, id: Int) {
+  claim if 0 <= id <= found.id {
+    every used: Day { covers(found.needed[id], used) == found.needs(id, used) }
+  }
+
+  prove every used: Day {
+    if found.needs(id, used) { covers(found.needed[id], used) }
+  } by {
+    nothing_is_missed(found, found.id, found.day, id, used)
+  }
+}
