@@ -2,7 +2,7 @@
 part proofs/ingredients
 
 import ./calendar { Day, end_of, first_day, last_day, month_of, month_with, months_after, start_of }
-import ./timing { Span, Step, StepId, are_sound, is_made_from }
+import ./timing { Span, Step, StepId, are_sound, exists, is_made_from }
 
 // A set of days, as spans in order with gaps between them.
 pub type Dates = List<Span>
@@ -122,12 +122,28 @@ pub fn Trace.dates(self, id: StepId) -> Dates {
   merged(months)
 }
 
-pub fn Trace.newest(self, id: StepId) -> Day? { @needed[id].last()?.last }
+pub fn Trace.newest(self, id: StepId) -> Day? {
+  claim if result is some(newest) { @needs(id, newest) }
+  claim every used: Day {
+    if @needs(id, used) { result is some(newest) and used <= newest }
+  }
+
+  proof is_exact(self, id)
+  @needed[id].last()?.last
+}
+
+// Whether a wait is over. A `day` of none means that there's nothing to wait for.
+pub spec fn has_come(day: Day?, today: Int) -> Bool {
+  if day is some(due) { due <= today } else { true }
+}
 
 // The day that a step itself waits for, whatever its ingredients do: a source's publication or a
 // month's close.
 pub fn Trace.waits_for(self, id: StepId) -> Day? {
+  claim every today: Day { has_come(result, today) == @has_waited(id, today) }
+
   newest = try @newest(id)
+  proof newest_waits_longest(self, id, newest)
   match @steps[id] {
     :source(:daily(delay)) => newest + delay
     :source(:monthly(delay)) => last_day(month_of(newest)) + delay
@@ -139,8 +155,17 @@ pub fn Trace.waits_for(self, id: StepId) -> Day? {
 
 // The day on which the traced value comes to exist, or none if it's known in advance.
 pub fn Trace.available_on(self) -> Day? {
+  // `check` gets its verdicts from `exists` too, so the two can't disagree.
+  claim every today: Day { has_come(result, today) == exists(@steps, @id, @day, today) } by {
+    waits_decide(self, today)
+  }
+
   var latest: Day? = none
   for id in 0..@needed.size {
+    invariant every today: Day {
+      has_come(latest, today) == every done in 0..id { @has_waited(done, today) }
+    }
+
     day = @waits_for(id) else continue
     latest = max(latest else day, day)
   }

@@ -215,3 +215,109 @@ proof fn is_exact(found: Trace, id: Int) {
     nothing_is_missed(found, found.id, found.day, id, used)
   }
 }
+
+// The part of `exists` that's about a step itself, and not about its ingredients.
+spec fn is_released(step: Step, day: Int, today: Int) -> Bool {
+  match step {
+    :source(:daily(delay)) => day + delay <= today
+    :source(:monthly(delay)) => end_of(month_with(day)) + delay <= today
+    :whole_month(_) => end_of(month_with(day)) <= today
+    else => true
+  }
+}
+
+pub spec fn Trace.has_waited(self, id: Int, today: Int) -> Bool {
+  every used: Day {
+    if @needs(id, used) { is_released(@steps[id], used, today) }
+  }
+}
+
+proof fn newest_waits_longest(found: Trace, id: Int, newest: Day) {
+  require Int.min_value() <= newest <= Int.max_value()
+  require found.needs(id, newest) and every used: Day {
+    if found.needs(id, used) { used <= newest }
+  }
+
+  claim every today: Day {
+    found.has_waited(id, today) == is_released(found.steps[id], newest, today)
+  }
+
+  prove every used: Day {
+    if used <= newest { end_of(month_with(used)) <= end_of(month_with(newest)) }
+  } by {
+    calendar.edges_are_in_order(used, newest)
+  }
+}
+
+// `exists` and `draws_on` were written apart, and agree on which days each step reads.
+proof fn exists_by_reads(steps: [Step], id: Int, day: Int, today: Int) {
+  require are_sound(steps) and 0 <= id < steps.size
+  claim exists(steps, id, day, today)
+    == (is_released(steps[id], day, today) and every of in 0..id {
+      every used in first_read(steps[id], day)..=last_read(steps[id], day) {
+        if is_made_from(steps[id], of) { exists(steps, of, used, today) }
+      }
+    })
+}
+
+proof fn ingredients_exist(
+  steps: [Step],
+  id: Int,
+  day: Int,
+  ingredient: Int,
+  used: Int,
+  today: Int,
+) {
+  require are_sound(steps) and exists(steps, id, day, today)
+  require draws_on(steps, id, day, ingredient, used)
+  decreases id
+  claim exists(steps, ingredient, used, today)
+
+  exists_by_reads(steps, id, day, today)
+  prove every of in 0..id {
+    every next in first_read(steps[id], day)..=last_read(steps[id], day) {
+      if is_made_from(steps[id], of) and draws_on(steps, of, next, ingredient, used) {
+        exists(steps, ingredient, used, today)
+      }
+    }
+  } by {
+    ingredients_exist(steps, of, next, ingredient, used, today)
+  }
+}
+
+proof fn exists_after_waits(found: Trace, id: Int, day: Int, today: Int) {
+  spec steps = found.steps
+
+  require 0 <= id <= found.id and covers(found.needed[id], day)
+  require every at in 0..=found.id { found.has_waited(at, today) }
+  decreases id
+
+  claim exists(steps, id, day, today)
+
+  exists_by_reads(steps, id, day, today)
+  prove found.has_waited(id, today) and found.needs(id, day)
+  prove every of in 0..id {
+    every used in first_read(steps[id], day)..=last_read(steps[id], day) {
+      if is_made_from(steps[id], of) { exists(steps, of, used, today) }
+    }
+  } by {
+    exists_after_waits(found, of, used, today)
+  }
+}
+
+proof fn waits_decide(found: Trace, today: Int) {
+  spec is_there = exists(found.steps, found.id, found.day, today)
+  claim is_there == every at in 0..=found.id { found.has_waited(at, today) }
+
+  if is_there {
+    prove every at in 0..=found.id {
+      every used: Day {
+        if found.needs(at, used) { is_released(found.steps[at], used, today) }
+      }
+    } by {
+      ingredients_exist(found.steps, found.id, found.day, at, used, today)
+    }
+  } else if every at in 0..=found.id { found.has_waited(at, today) } {
+    exists_after_waits(found, found.id, found.day, today)
+  }
+}
