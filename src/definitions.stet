@@ -1,6 +1,8 @@
 // Reads the analyst's file, which has one statement on each line.
 import scan { Scanner }
+import ./calendar { Day }
 import ./formula
+import ./ingredients { Trace }
 import ./schedule { DayOfMonth, Schedule, Weekday }
 import ./timing { Publication, Step, StepId, are_sound }
 import ./words { Count }
@@ -20,6 +22,15 @@ pub type Definitions {
   claim are_sound(@steps)
   claim every column in @columns { column.is_within(@steps) }
   claim every input in @inputs { input.is_within(@steps) }
+
+// Traces the value of a column that's read by the forecast made on `today`.
+pub fn Definitions.trace(self, column: Column, today: Day) -> Trace {
+  from self
+  require 0 <= column.step < @steps.size
+  claim result.steps == @steps and result.id == column.step and result.day == today + @horizon
+
+  ingredients.trace(@steps, column.step, today + @horizon)
+}
 
 // The sources and columns that no input depends on.
 pub fn Definitions.unused_columns(self) -> List<Column> {

@@ -10,7 +10,7 @@ pub fn explain(file: Definitions, input: Column, today: Day) -> List<Text> {
   proved require input.is_within(file.steps)
 
   target = today + file.horizon
-  trace = ingredients.trace(file.steps, input.step, target)
+  trace = file.trace(input, today)
   available = trace.available_on() else panic("a leak waits for something")
   known = timing.known_on(file.steps[..=input.step], today)
 

@@ -54,6 +54,16 @@ fn run(command: Command) -> u8 {
     }
   }
 
+  claim if succeeds and command is :dates(path, options) {
+    any listing.dates(file, day) returned text {
+      last load(path) returned loaded
+        and identical(loaded, file)
+        and day == options.on.day_number()
+        and io.printed() == text
+        and result == 0
+    }
+  }
+
   match command {
     :check(path, options) => {
       file = load(path)
