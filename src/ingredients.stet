@@ -173,6 +173,28 @@ pub fn Trace.available_on(self) -> Day? {
   latest
 }
 
+// Once a value exists, each figure that it draws on has been published, and each month that it
+// takes a total of has closed, however deep those lie.
+pub proof fn nothing_comes_early(
+  steps: [Step],
+  id: Int,
+  day: Int,
+  ingredient: Int,
+  used: Int,
+  today: Int,
+) {
+  require are_sound(steps) and exists(steps, id, day, today)
+  require draws_on(steps, id, day, ingredient, used)
+  claim match steps[ingredient] {
+    :source(:daily(delay)) => used + delay <= today
+    :source(:monthly(delay)) => end_of(month_with(used)) + delay <= today
+    :whole_month(_) => end_of(month_with(used)) <= today
+    else => true
+  }
+
+  ingredients_exist(steps, id, day, ingredient, used, today)
+}
+
 // The days of its ingredients that a step reads, to give its values for `dates`.
 fn days_read(step: Step, dates: [Span]) -> List<Span> {
   claim has_all_reads(result, step, dates) and has_only_reads(result, step, dates)

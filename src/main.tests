@@ -81,6 +81,24 @@ test "last month's total is safe only if forecasts wait for it" with scenarios {
   })
 }
 
+test "a total waits for its source's delay, however the source gets into it" with scenarios {
+  inside = each("sales * price", "price * sales", "renamed", "max(price, rolling_min(renamed, 3))")
+  text = """
+    forecast 0 days ahead
+    source sales delay 4 days
+    source price delay 1 day
+    renamed = sales
+    total = shift_months(monthly_total({inside}), 1)
+    input total
+    """
+  with_file(text, () => {
+    expect run_command("check f --on 2028-03-03").exit_code == 1
+    expect run_command("check f --on 2028-03-04").exit_code == 0
+    expect run_command("dates f --on 2028-03-03").stdout
+      .contains("total: available on 2028-03-04, 1 day too late\n")
+  })
+}
+
 test "one forecast day can be checked by itself" with scenarios {
   with_file("forecast 0 days ahead\n{last_month}", () => {
     report = run_command("check f --on 2027-03-02").stdout

@@ -166,14 +166,37 @@ fn last_day_looking_back_to(newest: Day, months: Int) -> Day {
   calendar.add_months(newest, months)
 }
 
-// Whatever it totals, a month's total isn't known before the month closes. A source's total also
-// waits for the source's delay.
-pub proof fn no_total_comes_early(steps: [Step], id: Int, day: Int, today: Int) {
+// Whether a source goes into a step without being moved to an earlier day on the way. Arithmetic,
+// renaming, windows and totals all keep it in place.
+pub spec fn uses_unlagged(steps: [Step], id: Int, source: Int) -> Bool {
+  decreases max(id, 0)
+
+  if not 0 <= id < steps.size { return false }
+  if id == source { return true }
+  is_lag = match steps[id] {
+    :window(_, offsets) => offsets.last < 0
+    :months_ago(_, months) => months > 0
+    else => false
+  }
+
+  not is_lag and any of in 0..id {
+    is_made_from(steps[id], of) and uses_unlagged(steps, of, source)
+  }
+}
+
+// Whatever it totals, a month's total isn't known before the month closes. It also waits for the
+// delay of each source in it. For one that's been lagged, see `ingredients.nothing_comes_early`.
+pub proof fn no_total_comes_early(steps: [Step], id: Int, source: Int, day: Int, today: Int) {
   require exists(steps, id, day, today)
   claim if steps[id] is :whole_month(of) {
     end_of(month_with(day)) <= today
-      and if steps[of] is :source(:daily(delay) | :monthly(delay)) {
-        end_of(month_with(day)) + delay <= today
-      }
+      and if uses_unlagged(steps, of, source)
+          and steps[source] is :source(:daily(delay) | :monthly(delay)) {
+            end_of(month_with(day)) + delay <= today
+          }
+  }
+
+  if steps[id] is :whole_month(of) and uses_unlagged(steps, of, source) {
+    unlagged_exists(steps, of, source, end_of(month_with(day)), today)
   }
 }

@@ -197,3 +197,30 @@ pub proof fn dependence_lasts(before: [Step], after: [Step], id: Int, ingredient
     dependence_lasts(before, after, of, ingredient)
   }
 }
+
+// A value for some day waits for that day of each source that it uses unlagged.
+proof fn unlagged_exists(steps: [Step], id: Int, source: Int, day: Int, today: Int) {
+  require uses_unlagged(steps, id, source) and exists(steps, id, day, today)
+  decreases id
+  claim exists(steps, source, day, today)
+
+  if id == source { return }
+  prove every of in 0..id {
+    if is_made_from(steps[id], of) and uses_unlagged(steps, of, source) {
+      exists(steps, source, day, today)
+    }
+  } by {
+    newest = match steps[id] {
+      :window(_, offsets) => day + offsets.last
+      :months_ago(_, months) => months_after(day, -months)
+      else => day
+    }
+
+    if steps[id] is :months_ago(_, months) {
+      calendar.months_are_in_order(month_with(day), month_with(day) - months)
+    }
+
+    older_exists(steps, of, day, newest, today)
+    unlagged_exists(steps, of, source, day, today)
+  }
+}
