@@ -2,7 +2,7 @@
 import ./calendar { Day }
 import ./definitions { Column, Definitions }
 import ./ingredients { Trace }
-import ./timing
+import ./timing { exists }
 
 // The lines that explain why `input` isn't there for the forecast that's made on `today`. Columns
 // that are there in time are left out.
@@ -12,23 +12,41 @@ pub fn explain(file: Definitions, input: Column, today: Day) -> List<Text> {
   target = today + file.horizon
   trace = file.trace(input, today)
   available = trace.available_on() else panic("a leak waits for something")
-  known = timing.known_on(file.steps[..=input.step], today)
 
   var lines: List<Text> = [
     "The forecast made on {calendar.format(today)} for {calendar.format(target)} "
       + "can't have it until {calendar.format(available)}:",
   ]
-  for column in reverse file.columns {
-    if column.step > input.step { continue }
-    newest = trace.newest(column.step) else continue
-    if known[column.step] is :through(last_known) and last_known < newest {
-      lines.push("  line {column.line}: {column.statement}")
-      lines.push("    needed for {ingredients.format(trace.dates(column.step))}")
-      lines.append(causes(file, trace, column, today))
-    }
+  for column in reverse late_columns(file.columns, trace, today) {
+    lines.push("  line {column.line}: {column.statement}")
+    lines.push("    needed for {ingredients.format(trace.dates(column.step))}")
+    lines.append(causes(file, trace, column, today))
   }
 
   lines
+}
+
+// Whether the traced value draws on a value of this step that isn't there yet.
+spec fn is_late(trace: Trace, id: Int, today: Int) -> Bool {
+  any used: Day {
+    trace.needs(id, used) and not exists(trace.steps, id, used, today)
+  }
+}
+
+fn late_columns(columns: [Column], trace: Trace, today: Day) -> List<Column> {
+  claim result == columns.filter(column => is_late(trace, column.step, today))
+
+  known = timing.known_on(trace.steps, today)
+  var late = List<Column>()
+  for done, column in columns {
+    invariant late == columns[..done].filter(earlier => is_late(trace, earlier.step, today))
+
+    if column.step > trace.id { continue }
+    newest = trace.newest(column.step) else continue
+    if known[column.step] is :through(last_known) and last_known < newest { late.push(column) }
+  }
+
+  late
 }
 
 // What a column's own steps are still waiting for on `today`.
