@@ -79,6 +79,31 @@ test "a mistake is refused, and located" {
   expect mistake_in("{start}a = {"(".repeat(999)}").contains("nested too deeply")
 }
 
+// No word of these can be left out.
+const statements: List<Text> = [
+  "forecast 7 days ahead every Monday",
+  "forecast 7 days ahead on day 5 of each month",
+  "source a delay 2 days",
+  "source a known 5 days ahead",
+  "source a known in advance",
+  "a = shift ( sales , 7 ) / rolling_sum ( sales , 2 )",
+  "a = min ( shift_months ( sales , 1 ) , centered_std ( sales , 3 ) )",
+  "input sales , sales",
+]
+
+test "a statement with a word lost, doubled or replaced is refused on its own line" {
+  parts = statements[each(0..statements.size)].words().list()
+  head = "source sales delay 2 days\n"
+  expect mistake_in(head + parts.join(" ")).starts_with("the file needs")
+  for at, part in parts {
+    for damaged in ["", "{part} {part}", "oops", "{part} oops"] {
+      if part == "a" and damaged == "oops" { continue }  // That only gives it another name.
+      statement = "{parts[..at].join(" ")} {damaged} {parts[at + 1..].join(" ")}"
+      expect mistake_in(head + statement).starts_with("2:")
+    }
+  }
+}
+
 test "a damaged file is read or refused, without a crash" (position: u16, new_char: Char?) {
   text = "{start}source p known in advance\na = shift_months(monthly_total(sales), -1) / max(p, 1.5)\ninput a, p"
   at = Int(position) % text.size

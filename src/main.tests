@@ -149,6 +149,13 @@ test "a file that can't be read or understood gives 2, and no verdict" with scen
   })
 }
 
+test "a file with nothing to check doesn't pass" with scenarios {
+  command = each("check f", "dates f --on 2027-03-01")
+  with_file("{start}# input sales", () => {
+    expect run_command(command) == refusal("f: the file needs a line such as `input NAME`")
+  })
+}
+
 test "a reader that goes away ends the tool with 141" with scenarios {
   with_file("{start}input sales", () => {
     process = start_command("check f")

@@ -139,3 +139,4 @@ fn share(part: Size, whole: Size) -> Text {
 
 expect share(1, 101) == "under 1% of forecast days"
 expect share(999, 1000) == "99% of forecast days"
+expect share(1, 100) == "1% of forecast days"
