@@ -36,7 +36,16 @@ spec fn is_late(trace: Trace, id: Int, today: Int) -> Bool {
 fn late_columns(columns: [Column], trace: Trace, today: Day) -> List<Column> {
   claim result == columns.filter(column => is_late(trace, column.step, today))
 
-  known = timing.known_on(trace.steps, today)
+  steps = trace.steps[..=trace.id]
+  known = timing.known_on(steps, today)
+  prove every id in 0..steps.size {
+    every day: Day {
+      timing.includes(known[id], day) == exists(trace.steps, id, day, today)
+    }
+  } by {
+    timing.later_steps_are_ignored(steps, trace.steps, id, day, today)
+  }
+
   var late = List<Column>()
   for done, column in columns {
     invariant late == columns[..done].filter(earlier => is_late(trace, earlier.step, today))
