@@ -1,6 +1,6 @@
 import ./helpers { on }
 
-fn explained(formula: Str) -> List<Text> {
+fn explained(formula: Str, today: Str = "2027-03-10") -> List<Text> {
   file = definitions.read("""
     forecast 0 days ahead
     source sales delay 2 days
@@ -9,7 +9,7 @@ fn explained(formula: Str) -> List<Text> {
     x = {formula}
     input x
     """)
-  explain(file, file.inputs[0], on("2027-03-10"))
+  explain(file, file.inputs[0], on(today))
 }
 
 test "every late source is shown, and no other" {
@@ -34,4 +34,16 @@ test "a month that's still open is a cause by itself" {
     "    needed for 2027-03-10",
     "    but its month doesn't close until 2027-03-31",
   ]
+}
+
+fn causes_in(formula: Str, today: Str) -> List<Text> {
+  explained(formula, today).filter(line => line.contains(" but "))
+}
+
+test "each open month inside a formula is named once, and one that closes today isn't" {
+  total = "monthly_total(promotions)"
+  march = "    but its month doesn't close until 2027-03-31"
+  april = "    but its month doesn't close until 2027-04-30"
+  expect causes_in("{total} / shift_months({total}, -1) - {total}", "2027-03-30") == [march, april]
+  expect causes_in("{total} / shift_months({total}, -1)", "2027-03-31") == [april]
 }

@@ -295,13 +295,35 @@ test "every column's dates match the model" (world: World, offset: Today) {
   expect listing.dates(file, today.day_number()) == expected
 }
 
-test "one day's whole report matches the model" (world: World, picks: Picks, offset: Today) {
-  today = date_of(offset)
-  inputs = world.inputs(picks)
+fn expect_same_day(world: World, inputs: [Int], today: Date) {
   report = verdicts.check(definitions.read(world.text() + input_line(inputs)), today.day_number())
   expect report.text
     == world.report(Set.of(inputs).keys(), [today], ", for the forecast made on {today}")
   expect report.has_leaks == inputs.any(input => world.is_late(input, today, 0))
+}
+
+test "one day's whole report matches the model" (world: World, picks: Picks, offset: Today) {
+  expect_same_day(world, world.inputs(picks), date_of(offset))
+}
+
+// Each takes the formula just above it.
+const one_of_each: List<Formula> = [
+  :shift(1, -2),
+  :shift_months(1, 1),
+  :rolling(1, 2, :median),
+  :centered(1, 1, :std),
+  :monthly(1, :count),
+  :month_to_date(1, :min),
+  :ratio(3, 1),
+  :other(:unary(1, :sqrt)),
+  :other(:extreme(3, 1, none, :min)),
+]
+
+test "every way to nest three functions matches the model, around a leap day" {
+  formulas = List.filled_by(3, _ => Derived { formula: each(one_of_each), is_nested: true })
+  world = World { sources: [:monthly(1), :in_advance, :daily(1)], formulas, horizon: 0 }
+  leap_day = Date.of(2028, 2, 29) else panic("that's a date")
+  for days in -1..=1 { expect_same_day(world, [5], plus(leap_day, days)) }
 }
 
 type Nth = Int where 1 <= it <= 31
@@ -327,7 +349,7 @@ fn schedule_of(is_forecast_day: fn(Date) -> Bool) -> List<Date> {
   date_of(0).through(Date.of(2426, 12, 31) else panic("that's a date")).filter(is_forecast_day)
 }
 
-fn expect_same_report(world: World, inputs: [Int], schedule: Str, days: [Date]) {
+fn expect_same_schedule(world: World, inputs: [Int], schedule: Str, days: [Date]) {
   report = verdicts.check(definitions.read(world.text(schedule) + input_line(inputs)), none)
   expect report.text == world.report(inputs, days)
   expect report.has_leaks == report.text.contains("LEAK")
@@ -339,7 +361,7 @@ type SmallWorld = World where it.formulas.size <= 2
 test "a whole monthly schedule's report matches the model" (world: SmallWorld, nth: Nth) {
   set_time_limit(120s)
   days = schedule_of(day => day == day.with_day(nth))
-  expect_same_report(world, [world.last(), 0], "on day {nth} of each month", days)
+  expect_same_schedule(world, [world.last(), 0], "on day {nth} of each month", days)
 }
 
 // Generated inputs seldom leak on only some days. Here c1 is only safe on a month's last day, c4
@@ -364,5 +386,5 @@ test "inputs that leak on only some days match the model, on each kind of schedu
     else => ("on day 29 of each month", schedule_of(day => day == day.with_day(29)))
   }
 
-  expect_same_report(world, [6, 0, 1, 4], schedule, days)
+  expect_same_schedule(world, [6, 0, 1, 4], schedule, days)
 }
