@@ -166,6 +166,9 @@ fn Reader.read_new_name(self, edit line: Scanner) -> Text {
 
 // Gives a name to the newest step.
 fn Reader.define(edit self, name: Str, statement: Str, line: Int, first_step: StepId) {
+  proved require @is_sound() and 0 <= first_step < @steps.size
+  claim @is_sound()
+
   step = @steps.size - 1
   @values[name] = step
   @columns[name] = Column {
@@ -178,7 +181,21 @@ fn Reader.define(edit self, name: Str, statement: Str, line: Int, first_step: St
 }
 
 fn Reader.read_inputs(edit self, edit line: Scanner) {
+  proved require @is_sound()
+  claim if succeeds { @is_sound() }
+
+  // Each name becomes an input, and none from an earlier line is lost.
+  claim if succeeds {
+    every words.name returned name {
+      @inputs.get(name) == @columns.get(name) and @inputs.has(name)
+    }
+  }
+
+  claim every name, _ in old @inputs { @inputs.has(name) }
+
   loop {
+    invariant @is_sound()
+
     at = words.next_offset(edit line)
     name = words.name(edit line)
     @inputs[name] =
