@@ -77,8 +77,6 @@ pub fn read(text: Str) -> Definitions {
 
   var reader = Reader {}
   for index, line in text.trim_prefix("\u{feff}").lines() {
-    invariant reader.is_sound()
-
     (statement, _) = line.cut('#')
     if statement.is_blank() { continue }
     reader.read_statement(statement, index + 1) catch e {
@@ -195,6 +193,11 @@ fn Reader.read_inputs(edit self, edit line: Scanner) {
 
   loop {
     invariant @is_sound()
+
+    // Without this, the proof needs the longer search.
+    invariant identical(@columns, old @columns) and every words.name returned name {
+      @inputs.get(name) == @columns.get(name) and @inputs.has(name)
+    }
 
     at = words.next_offset(edit line)
     name = words.name(edit line)

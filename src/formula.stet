@@ -145,7 +145,6 @@ fn read_arguments(
       // A lone argument could be meant as the extreme of all time, which isn't checked.
       line.expect_token(",")
       loop {
-        invariant are_sound(steps) and (old steps).is_prefix_of(steps)
         invariant keeps_everything(steps, of, old steps.size)
 
         other = read(edit line, edit steps, names)

@@ -71,6 +71,7 @@ pub fn trace(steps: [Step], id: StepId, day: Day) -> Trace {
 
   // Going backward reaches a step after all that use it, so a shared one is only followed once.
   for at in reverse 0..id + 1 {
+    // The steps from `at` on are finished, and no step has a date that isn't drawn on.
     invariant needed.size == id + 1 and is_traced(needed, steps, id, day, at)
 
     spec before = needed
@@ -201,7 +202,6 @@ fn days_read(step: Step, dates: [Span]) -> List<Span> {
 
   var spans = List<Span>()
   for done, span in dates {
-    invariant has_all_reads(spans, step, dates[..done])
     invariant has_only_reads(spans, step, dates[..done])
 
     spec before = spans
@@ -214,8 +214,6 @@ fn days_read(step: Step, dates: [Span]) -> List<Span> {
     }
 
     proof if step is not :months_ago(_, _) { reads_one_span(spans[before.size..], step, span) }
-    proof one_more_span(before, spans[before.size..], step, dates[..done], span)
-    prove spans == before + spans[before.size..] and dates[..done + 1] == dates[..done] + [span]
   }
 
   spans
@@ -229,7 +227,6 @@ fn merged(take spans: List<Span>) -> Dates {
   var dates = List<Span>()
   for done, span in spans {
     invariant every day: Day { covers(dates, day) == covers(spans[..done], day) }
-    invariant are_apart(dates)
     invariant every later in done..spans.size {
       every joined in dates { joined.first <= spans[later].first }
     }
@@ -261,6 +258,7 @@ fn months_earlier(span: Span, months: Int) -> List<Span> {
 
   var spans = List<Span>()
   for month in month_of(span.first)..month_of(span.last) + 1 {
+    // The days before this month have been moved.
     invariant are_reads_of(spans, step, span.first, min(span.last, start_of(month) - 1))
 
     first = calendar.add_months(max(span.first, first_day(month)), -months)

@@ -44,9 +44,6 @@ pub proof fn edges_are_in_order(earlier: Int, later: Int) {
   require earlier <= later
   claim start_of(month_with(earlier)) <= start_of(month_with(later))
   claim end_of(month_with(earlier)) <= end_of(month_with(later))
-
-  months_are_in_order(month_with(earlier), month_with(later))
-  months_are_in_order(month_with(later), month_with(earlier))
 }
 
 pub proof fn months_repeat(month: Int, cycles: Int) {

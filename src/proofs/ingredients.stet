@@ -41,7 +41,6 @@ proof fn reads_one_span(spans: [Span], step: Step, span: Span) {
   claim are_reads_of(spans, step, span.first, span.last)
 
   prove every day in span.first..=span.last { has_reads_of_day(spans, step, day) } by {
-    calendar.edges_are_in_order(span.first, day)
     calendar.edges_are_in_order(day, span.last)
   }
 
@@ -72,17 +71,9 @@ proof fn one_more_month(spans: [Span], moved: Span, span: Span, month: Int, step
     calendar.compare_with_month(day, month)
   }
 
-  prove every day in first..=last { has_reads_of_day(spans + [moved], step, day) }
   prove every used in moved.first..=moved.last { is_read_for(step, span.first, last, used) } by {
     prove reads(step, first + used - moved.first, used)
   }
-}
-
-proof fn one_more_span(spans: [Span], more: [Span], step: Step, dates: [Span], span: Span) {
-  require has_all_reads(spans, step, dates) and has_only_reads(spans, step, dates)
-  require are_reads_of(more, step, span.first, span.last)
-  claim has_all_reads(spans + more, step, dates + [span])
-  claim has_only_reads(spans + more, step, dates + [span])
 }
 
 proof fn whole_months_are_read(months: [Span], step: Step, dates: [Span], day: Int) {
@@ -152,8 +143,6 @@ proof fn one_more_step(before: [Dates], after: [Dates], steps: [Step], id: Int, 
         draws_on(steps, id, day, of, used)
       }
     } by {
-      prove draws_on(steps, of, used, of, used)
-      prove draws_on(steps, at, between, of, used)
       draws_through(steps, id, day, at, between, of, used)
     }
   }
@@ -249,17 +238,6 @@ proof fn newest_waits_longest(found: Trace, id: Int, newest: Day) {
   }
 }
 
-// `exists` and `draws_on` were written apart, and agree on which days each step reads.
-proof fn exists_by_reads(steps: [Step], id: Int, day: Int, today: Int) {
-  require are_sound(steps) and 0 <= id < steps.size
-  claim exists(steps, id, day, today)
-    == (is_released(steps[id], day, today) and every of in 0..id {
-      every used in first_read(steps[id], day)..=last_read(steps[id], day) {
-        if is_made_from(steps[id], of) { exists(steps, of, used, today) }
-      }
-    })
-}
-
 proof fn ingredients_exist(
   steps: [Step],
   id: Int,
@@ -273,7 +251,6 @@ proof fn ingredients_exist(
   decreases id
   claim exists(steps, ingredient, used, today)
 
-  exists_by_reads(steps, id, day, today)
   prove every of in 0..id {
     every next in first_read(steps[id], day)..=last_read(steps[id], day) {
       if is_made_from(steps[id], of) and draws_on(steps, of, next, ingredient, used) {
@@ -294,8 +271,6 @@ proof fn exists_after_waits(found: Trace, id: Int, day: Int, today: Int) {
 
   claim exists(steps, id, day, today)
 
-  exists_by_reads(steps, id, day, today)
-  prove found.has_waited(id, today) and found.needs(id, day)
   prove every of in 0..id {
     every used in first_read(steps[id], day)..=last_read(steps[id], day) {
       if is_made_from(steps[id], of) { exists(steps, of, used, today) }

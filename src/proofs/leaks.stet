@@ -26,8 +26,6 @@ proof fn one_more_day(
   today = days[done]
   target = today + horizon
   timing.older_exists(steps, input, target - lag_of(after), target - lag, today)
-  timing.older_exists(steps, input, target - (lag - 1), target, today)
-  prove days[..done + 1] == days[..done] + [today]
 
   // The earlier days were mended by a shorter lag, so none of them is the first to need this one.
   if lag > lag_of(before) {

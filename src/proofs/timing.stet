@@ -224,33 +224,3 @@ proof fn unlagged_exists(steps: [Step], id: Int, source: Int, day: Int, today: I
     unlagged_exists(steps, of, source, day, today)
   }
 }
-
-pub proof fn later_steps_are_ignored(before: [Step], after: [Step], id: Int, day: Int, today: Int) {
-  require before.is_prefix_of(after) and 0 <= id < before.size
-  decreases id
-  claim exists(before, id, day, today) == exists(after, id, day, today)
-
-  match before[id] {
-    :window(of, offsets) if 0 <= of < id => {
-      prove every used in day + offsets.first..=day + offsets.last {
-        exists(before, of, used, today) == exists(after, of, used, today)
-      } by {
-        later_steps_are_ignored(before, after, of, used, today)
-      }
-    }
-    :months_ago(of, months) if 0 <= of < id =>
-      later_steps_are_ignored(before, after, of, months_after(day, -months), today)
-    :whole_month(of) | :month_to_date(of) if 0 <= of < id => {
-      prove every used in start_of(month_with(day))..=end_of(month_with(day)) {
-        exists(before, of, used, today) == exists(after, of, used, today)
-      } by {
-        later_steps_are_ignored(before, after, of, used, today)
-      }
-    }
-    :combine(left, right) if 0 <= left < id and 0 <= right < id => {
-      later_steps_are_ignored(before, after, left, day, today)
-      later_steps_are_ignored(before, after, right, day, today)
-    }
-    else => {}
-  }
-}
