@@ -80,13 +80,38 @@ can be any of `total sum mean average median min max std count`.
   horizon and for any nearer day. With `--on`, that's for the one forecast day.
 - An input is only found to leak if there's a forecast day on which it isn't available.
 - The lag that's found removes the leak on all the days that were checked, and one day less doesn't.
-- A monthly total doesn't count as available before its month closes, nor a source's before its delay
-  has passed too.
+  The days that leak are counted exactly, and the worst day is the first that needs all of the lag.
+- `check` prints each input once, as `ok` or as `LEAK` with its own lag. A run that prints its whole
+  report gives 1 if there's a leak, and 0 if there's none.
+- Nothing counts as available until each figure that it draws on is published, and each month that it
+  totals has closed. So a monthly total waits for its month's end plus the delay of each source in it,
+  through any arithmetic, renaming or window. A source that's lagged inside the total is waited for
+  only on the dates that are used.
+- The dates that are worked out for a column are exactly the ones that it draws on. A monthly source's
+  figure counts as its whole month.
+- `dates` lists every column. A column exists from its "available on" day and not before, and is
+  called too late just when `check --on` would call it a leak.
+- The columns that are picked for a derivation are just those that the input needs and that are late.
 - Months have their Gregorian lengths, leap years included.
 
-**Only tested:** reading the file, the dates and derivations that are shown, the share of days that
-leak, and turning the findings into text and an exit code. Dates, verdicts and lags are compared with
-a slow model on generated files.
+**Proved of reading a file:**
+- Nothing in a file that's accepted refers to something missing, or to itself. It has an input.
+- A column depends on every name that was looked up in its formula, and on every shift, window and
+  total that was built for it. An `input` line adds each name that's read from it, and removes none.
+
+The proofs are about runs that finish, and don't rule out a crash.
+
+**Only tested:**
+- That the text means what the tables above say: finding its lines, words and numbers, the days that
+  each function stands for, and refusing mistakes with exit code 2.
+- Writing out dates, the sources under each column in `dates`, and how many days late a column is.
+- Writing out a derivation and a share of days. That includes the day that a derivation is shown for,
+  and its "but ..." lines.
+- The columns that are named as not checked, and the report's last line.
+
+The whole text of both reports is compared with a slow model for one day at a time, on generated files
+with nested formulas and several inputs. For a schedule's whole 400 years, `check` is compared on small
+generated files with monthly forecasts, and on one file with each kind of schedule.
 
 Nothing checks that the definitions match the code that really builds your columns.
 
