@@ -156,6 +156,13 @@ test "a file with nothing to check doesn't pass" with scenarios {
   })
 }
 
+test "an input that follows a comment and a lone carriage return isn't skipped" with scenarios {
+  with_file("{start}input promotions  # planned\rinput sales\n", () => {
+    expect run_command("check f")
+      == refusal("f:4:28: this is an unusual line break (U+000D), so type an ordinary one")
+  })
+}
+
 test "a reader that goes away ends the tool with 141" with scenarios {
   with_file("{start}input sales", () => {
     process = start_command("check f")
