@@ -59,6 +59,54 @@ test "a file from Windows" {
   expect read("\u{feff}# Chairs\n\n{start}input sales\n".replace("\n", "\r\n")).horizon == 7
 }
 
+// Every way to end a line that Unicode has.
+table Break    | chars: Str | is_ordinary: Bool {
+  lf           | "\n"       | true
+  cr_lf        | "\r\n"     | true
+  cr           | "\r"       | false
+  vertical_tab | "\u{b}"    | false
+  form_feed    | "\u{c}"    | false
+  next_line    | "\u{85}"   | false
+  line         | "\u{2028}" | false
+  paragraph    | "\u{2029}" | false
+}
+
+// What a file asks to have checked, or none if it's refused.
+fn meaning_of(text: Str) -> Text? {
+  file = read(text) catch _ { return none }
+  "{file.horizon} {file.schedule} {file.steps} {file.inputs.map(input => input.step)}"
+}
+
+type Ending { comment: Text?, line_break: Break }
+
+test "no comment or line break hides a line, or joins two" (first: Ending, more: List<Ending>) {
+  (above, below) = each(
+    ("{start}a = 1\ninput a", "input sales"),
+    ("{start}input sales", "a = 1"),
+    ("{start}input sales", "source a delay 1 day"),
+    ("{start}input sales", "forecast 9 days ahead"),
+    ("a = 1\ninput a\nforecast 7 days ahead", "every Monday"),
+  )
+  expected = meaning_of("{above}\n{below}")
+  for endings in [[first], [first] + more] {
+    var text = copy above, is_ordinary = true
+    for ending in endings {
+      if ending.comment is some(comment) {
+        text.add(" #{comment.replace("\n", "\n#")}")
+        if Break.all.any(odd => not odd.is_ordinary and comment.contains(odd.chars)) {
+          is_ordinary = false
+        }
+      }
+
+      text.add(ending.line_break.chars)
+      if not ending.line_break.is_ordinary { is_ordinary = false }
+    }
+
+    meaning = meaning_of(text + below)
+    expect meaning == expected or (meaning is none and not is_ordinary)
+  }
+}
+
 test "a file needs a forecast and an input" {
   expect mistake_in("") == "the file needs a line such as `forecast 7 days ahead`"
   expect mistake_in(start) == "the file needs a line such as `input NAME`"
