@@ -28,6 +28,7 @@
   file's first mistake is reported.
 - A number of days or months is at most 100,000, so a larger lag has to be written as several shifts. A
   formula nests at most 200 deep, counting the formula itself.
+- A line ends with LF or CR LF. Any other kind of line break inside it is refused, even in a comment.
 - Names are made of letters, digits and `_`, don't begin with a digit, and are case-sensitive.
 - A monthly forecast whose day is past the end of a month is made on that month's last day.
 - `--on` takes any date, even one that isn't in the schedule.

@@ -77,6 +77,7 @@ pub fn read(text: Str) -> Definitions {
 
   var reader = Reader {}
   for index, line in text.trim_prefix("\u{feff}").lines() {
+    expect_one_line(line, index + 1)
     (statement, _) = line.cut('#')
     if statement.is_blank() { continue }
     reader.read_statement(statement, index + 1) catch e {
@@ -93,6 +94,21 @@ pub fn read(text: Str) -> Definitions {
   inputs = reader.inputs.values()
   if inputs.is_empty() { fail missing("input NAME") }
   Definitions { horizon, schedule, steps: reader.steps, columns: reader.columns.values(), inputs }
+}
+
+// Editors disagree on whether these characters end a line, so what looks like a statement could be
+// part of the comment or the statement above it. Whitespace around a line hides nothing.
+fn expect_one_line(line: Str, line_number: Int) {
+  indent = line.size - line.trim_start().size
+  for at, c in line.trim().char_list() {
+    if c is '\r' | '\u{b}' | '\u{c}' | '\u{85}' | '\u{2028}' | '\u{2029}' {
+      code = Int(c).hex(4).upper_ascii()
+      fail Mistake {
+        at: scan.Position { line: line_number, column: indent + at + 1 },
+        message: "this is an unusual line break (U+{code}), so type an ordinary one",
+      }
+    }
+  }
 }
 
 fn missing(example: Str) -> Mistake {

@@ -107,6 +107,16 @@ test "no comment or line break hides a line, or joins two" (first: Ending, more:
   }
 }
 
+test "an unusual line break is refused, and located" {
+  expect mistake_in("{start}  # été\u{2028}input sales")
+    == "3:8: this is an unusual line break (U+2028), so type an ordinary one"
+  expect mistake_in("forecast 7 days ahead\revery Monday").starts_with("1:22: this is an unusual")
+}
+
+test "a page break, or a carriage return that was doubled, is only whitespace" {
+  expect mistake_in("{start}\u{c}\n\u{c}input sales # why\n".replace("\n", "\r\r\n")) == "none"
+}
+
 test "a file needs a forecast and an input" {
   expect mistake_in("") == "the file needs a line such as `forecast 7 days ahead`"
   expect mistake_in(start) == "the file needs a line such as `input NAME`"
