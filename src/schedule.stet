@@ -26,6 +26,10 @@ pub fn Schedule.days(self) -> List<Day> {
     if is_forecast_day(self, day) { result.has(day) }
   }
 
+  // They come once each and in order, or a leak's count of days and its first day would be wrong.
+  claim every day in result { cycle_start <= day < cycle_start + cycle_days }
+  claim every at in 1..result.size { result[at - 1] < result[at] }
+
   var days = List<Day>()
   for day in cycle_start..cycle_start + cycle_days {
     if @falls_on(day) { days.push(day) }
