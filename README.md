@@ -98,7 +98,8 @@ can be any of `total sum mean average median min max std count`.
 - Nothing in a file that's accepted refers to something missing, or to itself. It has an input.
 - A column depends on every name that was looked up in its formula, and on every shift, window and
   total that was built for it. An `input` line adds each name that's read from it, and removes none.
-  These are each about one line. That every line is acted on, and kept to the end, is only tested.
+- Every line is read, up to its comment. No column, input or forecast that a line adds is lost or
+  changed by the end of the file.
 
 The proofs are about runs that finish, and don't rule out a crash.
 

@@ -68,15 +68,47 @@ spec fn Reader.is_sound(self) -> Bool {
     and every name, column in @columns {
       column.is_within(@steps) and @values.get(name) == column.step
     }
-    and every _, input in @inputs { input.is_within(@steps) }
+    and every name, input in @inputs { @columns.get(name) == input }
+}
+
+// Whether all that had been read is still there, unchanged.
+spec fn Reader.keeps(self, earlier: Reader) -> Bool {
+  earlier.steps.is_prefix_of(@steps)
+    and (earlier.forecast is none or @forecast == earlier.forecast)
+    and every name, column in earlier.columns { @columns.get(name) == column }
+    and every name, input in earlier.inputs { @inputs.get(name) == input }
+}
+
+spec fn is_acted_on(line: Str) -> Bool {
+  statement = line.cut('#').0
+  statement.is_blank() or Reader.read_statement(_, statement) returned _
 }
 
 pub fn read(text: Str) -> Definitions {
   // A file that gives nothing to check can't pass.
   claim if succeeds { not result.inputs.is_empty() }
 
+  // Each line is acted on, unless it has only a comment or whitespace.
+  spec lines = text.trim_prefix("\u{feff}").lines()
+  claim if succeeds {
+    every line in lines { is_acted_on(line) }
+  }
+
+  // What a line added is still there at the end.
+  claim if succeeds {
+    every Reader.read_statement(so_far) returned _ {
+      so_far.steps.is_prefix_of(result.steps)
+        and (so_far.forecast is none or so_far.forecast == (result.horizon, result.schedule))
+        and every _, column in so_far.columns { result.columns.has(column) }
+        and every _, input in so_far.inputs { result.inputs.has(input) }
+    }
+  }
+
   var reader = Reader {}
   for index, line in text.trim_prefix("\u{feff}").lines() {
+    invariant every done in 0..index { is_acted_on(lines[done]) }
+    invariant every Reader.read_statement(so_far) returned _ { reader.keeps(so_far) }
+
     expect_one_line(line, index + 1)
     (statement, _) = line.cut('#')
     if statement.is_blank() { continue }
@@ -117,7 +149,7 @@ fn missing(example: Str) -> Mistake {
 
 fn Reader.read_statement(edit self, statement: Str, line_number: Int) {
   proved require @is_sound()
-  claim if succeeds { @is_sound() }
+  claim if succeeds { @is_sound() and @keeps(old self) }
 
   var line = scan.new(statement)
   if is_column(line) {
@@ -142,7 +174,7 @@ fn Reader.read_statement(edit self, statement: Str, line_number: Int) {
 
 fn Reader.read_column(edit self, edit line: Scanner, statement: Str, line_number: Int) {
   proved require @is_sound()
-  claim if succeeds { @is_sound() }
+  claim if succeeds { @is_sound() and @keeps(old self) }
 
   // The new column stands for its whole formula, and not for a part of it.
   claim if succeeds {
@@ -169,6 +201,8 @@ fn is_column(take line: Scanner) -> Bool {
 }
 
 fn Reader.read_new_name(self, edit line: Scanner) -> Text {
+  claim if succeeds { not @columns.has(result) }
+
   at = words.next_offset(edit line)
   name = words.name(edit line)
   if @columns.get(name) is some(earlier) {
@@ -180,8 +214,8 @@ fn Reader.read_new_name(self, edit line: Scanner) -> Text {
 
 // Gives a name to the newest step.
 fn Reader.define(edit self, name: Str, statement: Str, line: Int, first_step: StepId) {
-  proved require @is_sound() and 0 <= first_step < @steps.size
-  claim @is_sound()
+  proved require @is_sound() and 0 <= first_step < @steps.size and not @columns.has(name)
+  claim @is_sound() and @keeps(old self)
 
   step = @steps.size - 1
   @values[name] = step
@@ -196,7 +230,7 @@ fn Reader.define(edit self, name: Str, statement: Str, line: Int, first_step: St
 
 fn Reader.read_inputs(edit self, edit line: Scanner) {
   proved require @is_sound()
-  claim if succeeds { @is_sound() }
+  claim if succeeds { @is_sound() and @keeps(old self) }
 
   // Each name becomes an input, and none from an earlier line is lost.
   claim if succeeds {

@@ -55,6 +55,24 @@ test "a column owns its steps, even if it only renames another" {
   ]
 }
 
+test "every line counts, however it's indented and whatever comes after it" {
+  var lines: List<Text> = [
+    "source a delay 1 day",
+    "input a",
+    "",
+    "b = shift(a, 0)",
+    "input b",
+    "# c",
+    "source c known in advance",
+    "input c",
+  ]
+  lines.insert(each(0..=lines.size), "forecast 3 days ahead every Friday")
+  file = read(lines.join("\n" + each("", "  ", "\t")))
+  expect file.horizon == 3 and file.schedule == :weekly(:friday)
+  expect file.columns.map(column => column.name) == ["a", "b", "c"]
+  expect file.inputs == file.columns
+}
+
 test "a file from Windows" {
   expect read("\u{feff}# Chairs\n\n{start}input sales\n".replace("\n", "\r\n")).horizon == 7
 }
