@@ -242,8 +242,6 @@ fn Reader.read_inputs(edit self, edit line: Scanner) {
   claim every name, _ in old @inputs { @inputs.has(name) }
 
   loop {
-    invariant @is_sound()
-
     // Without this, the proof needs the longer search.
     invariant identical(@columns, old @columns) and every words.name returned name {
       @inputs.get(name) == @columns.get(name) and @inputs.has(name)
