@@ -8,6 +8,13 @@
 - **Can a forecast use what's published on the day that it's made?** The checker says yes, since the
   spec counts whole days. So with a delay of 0, a day's figure is there on that day, and a month's total
   on its last day. If the forecast runs before the day's figures arrive, add a day to the delay.
+- **Which month and delay does the total of a lagged column wait for?** The checker waits for the
+  total's own month to close, and for the figures that it uses. So with sales delayed 4 days, March's
+  `monthly_total(shift(sales, 4))` exists on March 31, though "its delay" could mean April 4. And
+  `monthly_total(shift_months(sales, 12))` is a leak until March 31, though its figures are a year old.
+- **Should `check` pass a file that has a column which no input uses?** It does, and names the column
+  as not checked. So a script that reads only the exit code misses a leaking column that was left off
+  the `input` line. Refusing such a file would catch that, but would rule out keeping spare columns.
 
 ## Rules that must always hold
 1. An input that passes never uses anything that wasn't there on the day of the forecast, however many

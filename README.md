@@ -104,8 +104,9 @@ can be any of `total sum mean average median min max std count`.
 The proofs are about runs that finish, and don't rule out a crash.
 
 **Only tested:**
-- That the text means what the tables above say: finding its lines, words and numbers, the days that
-  each function stands for, and refusing mistakes with exit code 2.
+- That the text means what the tables above say: finding its lines, words and numbers, what each
+  statement adds, the days that each function stands for, and refusing mistakes with exit code 2.
+- Which dates fall on the weekday of a weekly forecast.
 - Writing out dates, the sources under each column in `dates`, and how many days late a column is.
 - Writing out a derivation and a share of days. That includes the day that a derivation is shown for,
   and its "but ..." lines.
@@ -118,4 +119,4 @@ generated files with monthly forecasts, and on one file with each kind of schedu
 Nothing checks that the definitions match the code that really builds your columns.
 
 `check` tries every forecast day in the calendar's 400-year cycle. For a daily forecast, 1,000 inputs
-with monthly totals take about 6 seconds, and 10,000 about a minute.
+with monthly totals take 6 to 10 seconds, and 10,000 up to 100. With `--on`, 10,000 take about a second.
