@@ -52,6 +52,7 @@ your rows are dated by the day that the forecast is made, write `forecast 0 days
 |-|-|
 | `forecast 7 days ahead` | A forecast is made each day, for 7 days later. If it covers several days, give the furthest |
 | `forecast 7 days ahead every Monday` | The same, once a week |
+| `forecast 7 days ahead every Monday, Thursday` | The same, on each weekday that's listed, in any order |
 | `forecast 7 days ahead on day 5 of each month` | The same, once a month |
 | `source sales delay 2 days` | Monday's value can be used from Wednesday |
 | `source inflation monthly delay 15 days` | One figure for each month. January's can be used from February 15 |

@@ -4,12 +4,14 @@ part proofs/calendar
 
 pub type Day = Int    // Days since 1970-01-01.
 pub type Month = Int  // Months since January of the year 0.
+pub type Weekday = monday | tuesday | wednesday | thursday | friday | saturday | sunday
 
 // The calendar repeats every 400 years, weekdays included.
 pub const cycle_days = 146_097
 pub const cycle_months = 4800
 
 const days_from_march_of_year_0_to_1970 = 719_468
+const a_monday = 4  // 1970-01-05
 
 // The length of a month, by the rule that's taught at school.
 pub spec fn length_of(month: Int) -> Int {
@@ -54,6 +56,9 @@ pub spec fn months_after(day: Int, months: Int) -> Int {
   min(start_of(month + months) + day - start_of(month), end_of(month + months))
 }
 
+// How many days come before this one in its week, so that Monday is 0, as in a Weekday.
+pub spec fn days_since_monday(day: Int) -> Int { (day - a_monday).floor_mod(7) }
+
 pub fn first_day(month: Month) -> Day {
   claim result == start_of(month)
 
@@ -89,6 +94,12 @@ pub fn add_months(day: Day, months: Int) -> Day {
 
   month = month_of(day)
   min(first_day(month + months) + day - first_day(month), last_day(month + months))
+}
+
+pub fn weekday_of(day: Day) -> Weekday {
+  claim Int(result) == days_since_monday(day)
+
+  Weekday.all[(day - a_monday).floor_mod(7)]
 }
 
 // Writes a day as 2027-03-01.

@@ -3,7 +3,7 @@ import scan { Scanner }
 import ./calendar { Day }
 import ./formula
 import ./ingredients { Trace }
-import ./schedule { DayOfMonth, Schedule, Weekday }
+import ./schedule { DayOfMonth, Schedule, Weekdays }
 import ./timing { Publication, Step, StepId, are_sound }
 import ./words { Count }
 
@@ -284,10 +284,7 @@ fn read_publication(edit line: Scanner) -> Publication {
 fn read_schedule(edit line: Scanner) -> Schedule {
   if words.eat(edit line, "every") {
     if words.eat(edit line, "day") { return :daily }
-    at = words.next_offset(edit line)
-    weekday = Weekday.from_name(words.word(edit line).lower_ascii())
-      else fail line.error_at(at, "expected `day`, or a weekday such as `Monday`")
-    return :weekly(weekday)
+    return :weekly(read_weekdays(edit line))
   }
 
   if not words.eat(edit line, "on") { return :daily }
@@ -297,6 +294,16 @@ fn read_schedule(edit line: Scanner) -> Schedule {
     else fail line.error_at(at, "expected a day from 1 to 31")
   for keyword in ["of", "each", "month"] { expect_word(edit line, keyword) }
   :monthly(nth)
+}
+
+fn read_weekdays(edit line: Scanner) -> Weekdays {
+  var is_listed = [false; 7]
+  is_listed[Int(words.weekday(edit line, "expected `day`, or a weekday such as `Monday`"))] = true
+  while line.eat_token(",") {
+    is_listed[Int(words.weekday(edit line, "expected a weekday such as `Monday`"))] = true
+  }
+
+  is_listed
 }
 
 fn read_days(edit line: Scanner) -> Count {

@@ -1,3 +1,5 @@
+import ./helpers { weekly_on }
+
 const start = "forecast 7 days ahead\nsource sales delay 2 days\n"
 
 fn mistake_in(text: Str) -> Text {
@@ -28,7 +30,9 @@ test "each kind of schedule" {
   (ending, expected) = each(
     ("", Schedule.daily),
     ("every day", Schedule.daily),
-    ("every Friday", Schedule.weekly(:friday)),
+    ("every Friday", weekly_on([:friday])),
+    ("every sunday,MONDAY , Friday", weekly_on([:monday, :friday, :sunday])),
+    ("every Friday, Monday, friday", weekly_on([:monday, :friday])),
     ("on day 31 of each month", Schedule.monthly(31)),
   )
   expect read("forecast 0 days ahead {ending}\na = 1\ninput a").schedule == expected
@@ -38,6 +42,13 @@ test "a schedule that can't be met is refused" {
   expect mistake_in("forecast 0 days ahead on day 32 of each month")
     == "1:30: expected a day from 1 to 31"
   expect mistake_in("forecast 0 days ahead every week").starts_with("1:29: expected `day`, or")
+  for rest in ["", "Funday", "day", ", Friday"] {
+    expect mistake_in("forecast 0 days ahead every Monday,{rest}")
+      == "1:36: expected a weekday such as `Monday`"
+  }
+
+  expect mistake_in("forecast 0 days ahead every day, Monday")
+    == "1:32: expected the end of the line"
 }
 
 test "a column owns its steps, even if it only renames another" {
@@ -68,7 +79,7 @@ test "every line counts, however it's indented and whatever comes after it" {
   ]
   lines.insert(each(0..=lines.size), "forecast 3 days ahead every Friday")
   file = read(lines.join("\n" + each("", "  ", "\t")))
-  expect file.horizon == 3 and file.schedule == :weekly(:friday)
+  expect file.horizon == 3 and file.schedule == weekly_on([:friday])
   expect file.columns.map(column => column.name) == ["a", "b", "c"]
   expect file.inputs == file.columns
 }
@@ -158,6 +169,7 @@ test "a mistake is refused, and located" {
 // No word of these can be left out.
 const statements: List<Text> = [
   "forecast 7 days ahead every Monday",
+  "forecast 7 days ahead every Monday , Friday",
   "forecast 7 days ahead on day 5 of each month",
   "source a delay 2 days",
   "source a known 5 days ahead",

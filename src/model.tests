@@ -379,10 +379,11 @@ test "inputs that leak on only some days match the model, on each kind of schedu
     horizon: 0,
   }
 
-  (schedule, days) = match each(0..4) {
+  (schedule, days) = match each(0..5) {
     0 => ("every day", schedule_of(_ => true))
     1 => ("every Wednesday", schedule_of(day => day.weekday() == 3))
     2 => ("on day 3 of each month", schedule_of(day => day == day.with_day(3)))
+    3 => ("every Sunday, Tuesday", schedule_of(day => day.weekday() is 2 | 7))
     else => ("on day 29 of each month", schedule_of(day => day == day.with_day(29)))
   }
 

@@ -1,20 +1,19 @@
 // The days on which forecasts are made.
-import ./calendar { Day, cycle_days, end_of, month_with, start_of }
+import ./calendar { Day, cycle_days, days_since_monday, end_of, month_with, start_of }
 
-pub type Weekday = monday | tuesday | wednesday | thursday | friday | saturday | sunday
+// Whether each Weekday is listed, from Monday to Sunday.
+pub type Weekdays = [Bool; 7] where it.has(true)
 pub type DayOfMonth = Int where 1 <= it <= 31
-pub type Schedule = daily | weekly(Weekday) | monthly(DayOfMonth)
+pub type Schedule = daily | weekly(Weekdays) | monthly(DayOfMonth)
 
 // 2027-01-01. Any day would give the same verdicts, and a recent one gives familiar examples.
 pub const cycle_start = 20_819
-
-const a_monday = 4  // 1970-01-05
 
 // A month that's too short for its forecast day has the forecast on its last day.
 pub spec fn is_forecast_day(schedule: Schedule, day: Int) -> Bool {
   match schedule {
     :daily => true
-    :weekly(weekday) => (day - a_monday - Int(weekday)).floor_mod(7) == 0
+    :weekly(is_listed) => is_listed[days_since_monday(day)]
     :monthly(nth) => day == min(start_of(month_with(day)) + nth - 1, end_of(month_with(day)))
   }
 }
@@ -43,7 +42,7 @@ fn Schedule.falls_on(self, day: Day) -> Bool {
 
   match self {
     :daily => true
-    :weekly(weekday) => (day - a_monday).floor_mod(7) == Int(weekday)
+    :weekly(is_listed) => is_listed[Int(calendar.weekday_of(day))]
     :monthly(nth) => {
       month = calendar.month_of(day)
       day == min(calendar.first_day(month) + nth - 1, calendar.last_day(month))

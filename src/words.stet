@@ -1,6 +1,7 @@
 // The names and numbers that definitions are written with.
 import scan { Scanner }
 import unicode
+import ./calendar { Weekday }
 
 // Over 270 years, so a larger number is a slip. It keeps every date far inside an Int's range.
 pub const max_count = 100_000
@@ -32,6 +33,12 @@ pub fn name(edit line: Scanner) -> Text {
   text = word(edit line)
   if text.is_empty() or text[0].is_digit() { fail line.error_at(at, "expected a name") }
   text
+}
+
+// `problem` is the message if something else comes next.
+pub fn weekday(edit line: Scanner, problem: Str) -> Weekday {
+  at = next_offset(edit line)
+  Weekday.from_name(word(edit line).lower_ascii()) else fail line.error_at(at, problem)
 }
 
 pub fn count(edit line: Scanner) -> Count {
