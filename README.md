@@ -58,8 +58,13 @@ your rows are dated by the day that the forecast is made, write `forecast 0 days
 | `source inflation monthly delay 15 days` | One figure for each month. January's can be used from February 15 |
 | `source weather known 5 days ahead` | Saturday's value can be used from the Monday before |
 | `source promotions known in advance` | Every value can always be used |
+| `source sales delay 2 days released every Tuesday` | Each Tuesday brings the values up to the Sunday before |
 | `NAME = FORMULA` | A derived column |
 | `input trend, promotions` | The columns that the forecast reads, which are the ones that are checked. It can be repeated |
+
+Any source but one that's `known in advance` can end with `released` and a schedule, written as on the
+forecast line: `every Monday, Thursday`, `on day 20 of each month` or `every day`. A value can then be
+used from the first release day on or after the day that it would otherwise be available.
 
 | Formula | The days of `x` that it uses |
 |-|-|

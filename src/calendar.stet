@@ -6,6 +6,9 @@ pub type Day = Int    // Days since 1970-01-01.
 pub type Month = Int  // Months since January of the year 0.
 pub type Weekday = monday | tuesday | wednesday | thursday | friday | saturday | sunday
 
+// The days that one of a source's figures covers.
+pub type Period = day | month
+
 // The calendar repeats every 400 years, weekdays included.
 pub const cycle_days = 146_097
 pub const cycle_months = 4800
@@ -59,6 +62,21 @@ pub spec fn months_after(day: Int, months: Int) -> Int {
 // How many days come before this one in its week, so that Monday is 0, as in a Weekday.
 pub spec fn days_since_monday(day: Int) -> Int { (day - a_monday).floor_mod(7) }
 
+// The first and the last day of the period that a day falls in.
+pub spec fn start_of_period(period: Period, day: Int) -> Int {
+  match period {
+    :day => day
+    :month => start_of(month_with(day))
+  }
+}
+
+pub spec fn end_of_period(period: Period, day: Int) -> Int {
+  match period {
+    :day => day
+    :month => end_of(month_with(day))
+  }
+}
+
 pub fn first_day(month: Month) -> Day {
   claim result == start_of(month)
 
@@ -100,6 +118,15 @@ pub fn weekday_of(day: Day) -> Weekday {
   claim Int(result) == days_since_monday(day)
 
   Weekday.all[(day - a_monday).floor_mod(7)]
+}
+
+pub fn Period.last_day(self, day: Day) -> Day {
+  claim result == end_of_period(self, day)
+
+  match self {
+    :day => day
+    :month => last_day(month_of(day))
+  }
 }
 
 // Writes a day as 2027-03-01.

@@ -164,7 +164,7 @@ fn Reader.read_statement(edit self, statement: Str, line_number: Int) {
     if @forecast is not none { fail line.error_at(0, "a file can only have one forecast") }
     horizon = read_days(edit line)
     expect_word(edit line, "ahead")
-    @forecast = (horizon, read_schedule(edit line))
+    @forecast = (horizon, read_schedule(edit line) else :daily)
   } else {
     fail line.error_at(0, "expected `forecast`, `source`, `input` or `NAME = FORMULA`")
   }
@@ -257,10 +257,13 @@ fn Reader.read_inputs(edit self, edit line: Scanner) {
 
 // There's no default, since a delay that was forgotten would hide leaks.
 fn read_publication(edit line: Scanner) -> Publication {
-  if words.eat(edit line, "delay") { return :daily(read_days(edit line)) }
+  if words.eat(edit line, "delay") {
+    return :periodic(:day, read_days(edit line), read_release(edit line))
+  }
+
   if words.eat(edit line, "monthly") {
     expect_word(edit line, "delay")
-    return :monthly(read_days(edit line))
+    return :periodic(:month, read_days(edit line), read_release(edit line))
   }
 
   if not words.eat(edit line, "known") {
@@ -273,21 +276,39 @@ fn read_publication(edit line: Scanner) -> Publication {
 
   if words.eat(edit line, "in") {
     expect_word(edit line, "advance")
+    refuse_release(edit line, "a source that's known in advance can't have release days")
     return :in_advance
   }
 
   notice = read_days(edit line)
   expect_word(edit line, "ahead")
-  :daily(-notice)
+  :periodic(:day, -notice, read_release(edit line))
 }
 
-fn read_schedule(edit line: Scanner) -> Schedule {
+fn read_release(edit line: Scanner) -> Schedule {
+  if not words.eat(edit line, "released") { return :daily }
+  at = words.next_offset(edit line)
+  released = read_schedule(edit line) else fail line.error_at(
+    at,
+    "expected a schedule, such as `every Tuesday` or `on day 20 of each month`",
+  )
+  refuse_release(edit line, "a source can only have one `released`")
+  released
+}
+
+fn refuse_release(edit line: Scanner, problem: Str) {
+  at = words.next_offset(edit line)
+  if words.eat(edit line, "released") { fail line.error_at(at, problem) }
+}
+
+// Returns none if no schedule begins here.
+fn read_schedule(edit line: Scanner) -> Schedule? {
   if words.eat(edit line, "every") {
     if words.eat(edit line, "day") { return :daily }
     return :weekly(read_weekdays(edit line))
   }
 
-  if not words.eat(edit line, "on") { return :daily }
+  if not words.eat(edit line, "on") { return none }
   expect_word(edit line, "day")
   at = words.next_offset(edit line)
   nth = DayOfMonth.of(words.count(edit line))

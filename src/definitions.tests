@@ -1,4 +1,4 @@
-import ./helpers { weekly_on }
+import ./helpers { daily_source, monthly_source, weekly_on }
 
 const start = "forecast 7 days ahead\nsource sales delay 2 days\n"
 
@@ -21,12 +21,11 @@ test "each kind of source" {
     input sales
     """)
   expect file.horizon == 1
-  expect file.steps
-    == [:source(:daily(2)), :source(:monthly(15)), :source(:daily(-5)), :source(:in_advance)]
+  expect file.steps == [daily_source(2), monthly_source(15), daily_source(-5), :source(:in_advance)]
   expect file.inputs.map(input => input.step) == [3, 0]
 }
 
-test "each kind of schedule" {
+test "each kind of schedule, for a forecast and for a release" {
   (ending, expected) = each(
     ("", Schedule.daily),
     ("every day", Schedule.daily),
@@ -36,6 +35,28 @@ test "each kind of schedule" {
     ("on day 31 of each month", Schedule.monthly(31)),
   )
   expect read("forecast 0 days ahead {ending}\na = 1\ninput a").schedule == expected
+
+  released = if ending.is_empty() { "" } else { "released {ending}" }
+  file = read("""
+    forecast 0 days ahead
+    source sales delay 2 days {released}
+    source prices monthly delay 10 days {released}
+    source released known 5 days ahead {released}
+    input released
+    """)
+  expect file.steps
+    == [daily_source(2, expected), monthly_source(10, expected), daily_source(-5, expected)]
+}
+
+test "a release without a schedule, a second one, or one of a plan is refused" {
+  released = "source a delay 2 days released"
+  expect mistake_in(released).starts_with("1:31: expected a schedule, such as `every Tuesday`")
+  expect mistake_in("{released} Tuesday").starts_with("1:32: expected a schedule")
+  expect mistake_in("{released} every Monday,") == "1:45: expected a weekday such as `Monday`"
+  expect mistake_in("{released} every day released every day")
+    == "1:42: a source can only have one `released`"
+  expect mistake_in("source a known in advance released every day")
+    == "1:27: a source that's known in advance can't have release days"
 }
 
 test "a schedule that can't be met is refused" {
@@ -174,6 +195,8 @@ const statements: List<Text> = [
   "source a delay 2 days",
   "source a known 5 days ahead",
   "source a known in advance",
+  "source a delay 2 days released every Monday , Friday",
+  "source a known 5 days ahead released on day 20 of each month",
   "a = shift ( sales , 7 ) / rolling_sum ( sales , 2 )",
   "a = min ( shift_months ( sales , 1 ) , centered_std ( sales , 3 ) )",
   "input sales , sales",

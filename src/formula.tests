@@ -1,6 +1,8 @@
+import ./helpers { daily_source }
+
 // The steps that a formula adds, where sales is step 0 and price is step 1.
 fn steps_of(text: Str) -> List<Step> {
-  var steps: List<Step> = [:source(:daily(2)), :source(:in_advance)], line = scan.new(text)
+  var steps: List<Step> = [daily_source(2), :source(:in_advance)], line = scan.new(text)
   _ = read(edit line, edit steps, Map.of_pairs([("sales", 0), ("price", 1)]))
   line.expect_end()
   steps.split_off(2)

@@ -1,7 +1,11 @@
 // Follows one value back to the dates that it draws on.
 part proofs/ingredients
 
-import ./calendar { Day, end_of, first_day, last_day, month_of, month_with, months_after, start_of }
+import ./calendar {
+  Day, end_of, end_of_period, first_day, last_day, month_of, month_with, months_after, start_of,
+  start_of_period,
+}
+import ./schedule { is_scheduled }
 import ./timing { Span, Step, StepId, are_sound, exists, is_made_from }
 
 // A set of days, as spans in order with gaps between them.
@@ -103,10 +107,10 @@ fn follow(step: Step, at: StepId, edit needed: List<Dates>) {
   }
 }
 
-// The dates to show for a step. A monthly source has one figure, which covers the whole month.
+// The dates to show for a step. A source's figure covers its whole period.
 pub spec fn Trace.shows(self, id: Int, day: Int) -> Bool {
-  if @steps.get(id) is not some(:source(:monthly(_))) { return @needs(id, day) }
-  any used in start_of(month_with(day))..=end_of(month_with(day)) { @needs(id, used) }
+  some(:source(:periodic(period, _, _))) = @steps.get(id) else return @needs(id, day)
+  any used in start_of_period(period, day)..=end_of_period(period, day) { @needs(id, used) }
 }
 
 pub fn Trace.dates(self, id: StepId) -> Dates {
@@ -114,7 +118,7 @@ pub fn Trace.dates(self, id: StepId) -> Dates {
   claim are_apart(result)
 
   proof is_exact(self, id)
-  if @steps[id] is not :source(:monthly(_)) { return @needed[id] }
+  if @steps[id] is not :source(:periodic(:month, _, _)) { return @needed[id] }
   months = days_read(:whole_month(id), @needed[id])
   prove every day: Day { covers(months, day) == @shows(id, day) } by {
     whole_months_are_read(months, :whole_month(id), @needed[id], day)
@@ -146,8 +150,8 @@ pub fn Trace.waits_for(self, id: StepId) -> Day? {
   newest = try @newest(id)
   proof newest_waits_longest(self, id, newest)
   match @steps[id] {
-    :source(:daily(delay)) => newest + delay
-    :source(:monthly(delay)) => last_day(month_of(newest)) + delay
+    :source(:periodic(period, delay, released)) =>
+      released.first_from(period.last_day(newest) + delay)
     :whole_month(_) => last_day(month_of(newest))
     :source(:in_advance) | :constant => none
     :window(_, _) | :months_ago(_, _) | :month_to_date(_) | :combine(_, _) => none
@@ -174,8 +178,8 @@ pub fn Trace.available_on(self) -> Day? {
   latest
 }
 
-// Once a value exists, each figure that it draws on has been published, and each month that it
-// takes a total of has closed, however deep those lie.
+// Once a value exists, each figure that it draws on has had its period end, its delay pass and then
+// a release, and each month that it takes a total of has closed, however deep those lie.
 pub proof fn nothing_comes_early(
   steps: [Step],
   id: Int,
@@ -187,8 +191,11 @@ pub proof fn nothing_comes_early(
   require are_sound(steps) and exists(steps, id, day, today)
   require draws_on(steps, id, day, ingredient, used)
   claim match steps[ingredient] {
-    :source(:daily(delay)) => used + delay <= today
-    :source(:monthly(delay)) => end_of(month_with(used)) + delay <= today
+    :source(:periodic(period, delay, released)) => any day_out in end_of_period(period, used)
+          + delay
+        ..=today {
+      is_scheduled(released, day_out)
+    }
     :whole_month(_) => end_of(month_with(used)) <= today
     else => true
   }

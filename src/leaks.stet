@@ -81,7 +81,7 @@ pub proof fn safe_means_no_hindsight(
   today: Int,
   day: Int,
 ) {
-  require schedule.is_forecast_day(plan, today) and day <= today + horizon
+  require schedule.is_scheduled(plan, today) and day <= today + horizon
   claim if is_safe(steps, input, lag, horizon, plan.days()) {
     exists(steps, input, day - lag, today)
   }

@@ -1,7 +1,7 @@
-import ./helpers { on }
+import ./helpers { daily_source, on }
 import ./timing { Span }
 
-const sales: Step = :source(:daily(2))
+const sales: Step = daily_source(2)
 
 fn shift(of: StepId, days: Int) -> Step { :window(of, Span { first: -days, last: -days }) }
 

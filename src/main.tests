@@ -136,6 +136,89 @@ test "dates lists every column, whether or not it's an input" with scenarios {
   )
 }
 
+test "a Thursday forecast only has the sales that were loaded on Tuesday" with scenarios {
+  text = """
+    forecast 7 days ahead every Thursday
+    source sales delay 2 days released every Tuesday
+    fresh = shift(sales, 9)
+    older = shift(sales, 11)
+    input fresh, older
+    """
+  expected = """
+    ok    older
+
+    LEAK  fresh, on every forecast day
+          The forecast made on 2027-01-07 for 2027-01-14 can't have it until 2027-01-12:
+            line 3: fresh = shift(sales, 9)
+              needed for 2027-01-14
+            line 2: source sales delay 2 days released every Tuesday
+              needed for 2027-01-05
+              but that isn't all published until 2027-01-12
+          Smallest extra lag: 2 days, as in shift(fresh, 2)
+
+    1 leak in 2 inputs.
+
+    """
+  with_file(text, () => {
+    expect run_command("check f") == CommandResult { exit_code: 1, stdout: expected }
+  })
+}
+
+test "a release past the end of a month is on its last day" with scenarios {
+  text = """
+    forecast 0 days ahead
+    source prices monthly delay 10 days released on day 31 of each month
+    source returns delay 0 days released on day 30 of each month
+    source weather known 10 days ahead released every Thursday
+    last_prices = shift_months(prices, 1)
+    input last_prices
+    """
+  expected = """
+    The forecast made on 2028-02-29 is for 2028-02-29.
+
+    prices: available on 2028-03-31, 31 days too late
+      prices for 2028-02-01 to 2028-02-29
+
+    returns: available on 2028-02-29, in time
+      returns for 2028-02-29
+
+    weather: available on 2028-02-24, in time
+      weather for 2028-02-29
+
+    last_prices: available on 2028-02-29, in time
+      prices for 2028-01-01 to 2028-01-31
+
+    """
+  with_file(text, () => {
+    expect run_command("dates f --on 2028-02-29") == CommandResult { stdout: expected }
+  })
+}
+
+test "a monthly forecast can fall before the weekly release that ends last month" with scenarios {
+  text = """
+    forecast 0 days ahead on day 5 of each month
+    source sales delay 1 days released every Wednesday
+    last_month = shift_months(monthly_total(sales), 1)
+    input last_month
+    """
+  expected = """
+    LEAK  last_month, on 28% of forecast days
+          The forecast made on 2027-01-05 for 2027-01-05 can't have it until 2027-01-06:
+            line 3: last_month = shift_months(monthly_total(sales), 1)
+              needed for 2027-01-05
+            line 2: source sales delay 1 days released every Wednesday
+              needed for 2026-12-01 to 2026-12-31
+              but that isn't all published until 2027-01-06
+          Smallest extra lag: 5 days, as in shift(last_month, 5)
+
+    1 leak in 1 input.
+
+    """
+  with_file(text, () => {
+    expect run_command("check f") == CommandResult { exit_code: 1, stdout: expected }
+  })
+}
+
 fn refusal(message: Str) -> CommandResult {
   CommandResult { exit_code: 2, stderr: "hindsight: {message}\n" }
 }
@@ -146,6 +229,14 @@ test "a file that can't be read or understood gives 2, and no verdict" with scen
     expect run_command("check x") == refusal("x: no such file or folder")
     expect run_command("check").exit_code == 2
     expect run_command("--help").stdout.contains("usage")
+  })
+}
+
+test "a source that's known in advance can't be released" with scenarios {
+  text = "forecast 7 days ahead\nsource promotions known in advance released every Monday\ninput promotions\n"
+  with_file(text, () => {
+    expect run_command("check f")
+      == refusal("f:2:36: a source that's known in advance can't have release days")
   })
 }
 

@@ -10,6 +10,45 @@ type Offset = Int where -40 <= it <= 40
 type Months = Int where -3 <= it <= 13
 type Back = Int where 1 <= it <= 3  // How many columns above this one an ingredient is.
 type Today = Int where 0 <= it <= 800
+type Nth = Int where 1 <= it <= 31
+
+// The numbers are those of Date.weekday.
+table Weekday | number: Int {
+  monday      | 1
+  tuesday     | 2
+  wednesday   | 3
+  thursday    | 4
+  friday      | 5
+  saturday    | 6
+  sunday      | 7
+}
+
+type MoreWeekdays = List<Weekday> where it.size <= 3
+type Schedule = every_day | weekdays(Weekday, MoreWeekdays) | day_of_month(Nth)
+
+fn Schedule.written(self) -> Text {
+  match self {
+    :every_day => "every day"
+    :weekdays(first, more) => "every {first.name}{more.map(next => ", {next.name}").join("")}"
+    :day_of_month(nth) => "on day {nth} of each month"
+  }
+}
+
+fn Schedule.has(self, date: Date) -> Bool {
+  match self {
+    :every_day => true
+    :weekdays(first, more) =>
+      first.number == date.weekday() or more.any(next => next.number == date.weekday())
+    :day_of_month(nth) => date == date.with_day(nth)
+  }
+}
+
+// The first scheduled day on or after this one.
+fn Schedule.next(self, date: Date) -> Date {
+  var day = date
+  while not @has(day) { day = plus(day, 1) }
+  day
+}
 
 type Source = daily(Days) | monthly(Days) | ahead(Days) | in_advance
 
@@ -46,8 +85,14 @@ type Derived { formula: Formula, is_nested: Bool = false }
 
 type Formulas = List<Derived> where it.size <= 6
 
-// The columns are c0, c1 and so on, with the sources first.
-type World { sources: [Source; 3], formulas: Formulas, horizon: Days }
+// The columns are c0, c1 and so on, with the sources first. A source that's known in advance
+// ignores its place in `releases`.
+type World {
+  sources: [Source; 3],
+  releases: [Schedule?; 3] = [none, none, none],
+  formulas: Formulas,
+  horizon: Days,
+}
 
 fn World.last(self) -> Int { 2 + @formulas.size }
 
@@ -61,7 +106,12 @@ fn World.text(self, schedule: Str = "") -> Text {
       :in_advance => "known in advance"
     }
 
-    text.add("source c{at} {publication}\n")
+    text.add("source c{at} {publication}")
+    if source is not :in_advance and @releases[at] is some(released) {
+      text.add(" released {released.written()}")
+    }
+
+    text.add("\n")
   }
 
   for at in 3..=@last() { text.add("c{at} = {@formula_text(at)}\n") }
@@ -130,7 +180,8 @@ fn plus(date: Date, days: Int) -> Date { date.plus_days(days) else panic("that's
 fn month_start(date: Date) -> Date { date.year_month().first_day() }
 fn month_end(date: Date) -> Date { date.year_month().last_day() }
 
-fn Source.published(self, date: Date) -> Date? {
+// When a figure would come out if the source had no release days.
+fn Source.due(self, date: Date) -> Date? {
   match self {
     :daily(days) => plus(date, days)
     :ahead(days) => plus(date, -days)
@@ -150,7 +201,8 @@ fn World.gather(self, at: Int, column: Int, dates: [Date], edit facts: Facts) {
       }
     }
 
-    if dates.filter_map(date => source.published(date)).max() is some(day) {
+    if dates.filter_map(date => source.due(date)).max() is some(due) {
+      day = if @releases[at] is some(released) { released.next(due) } else { due }
       facts.waits.push(Wait { column, day })
     }
 
@@ -306,6 +358,21 @@ test "one day's whole report matches the model" (world: World, picks: Picks, off
   expect_same_day(world, world.inputs(picks), date_of(offset))
 }
 
+test "release days never make a column available sooner" (world: World, offset: Today) {
+  released = definitions.read("{world.text()}input c0")
+  plain = definitions.read("{World { ..world, releases: [none, none, none] }.text()}input c0")
+  today = date_of(offset).day_number()
+  for column in plain.columns {
+    sooner = plain.trace(column, today).available_on()
+    later = released.trace(column, today).available_on()
+    expect if sooner is some(day) {
+      later is some(release) and day <= release
+    } else {
+      later is none
+    }
+  }
+}
+
 // Each takes the formula just above it.
 const one_of_each: List<Formula> = [
   :shift(1, -2),
@@ -325,8 +392,6 @@ test "every way to nest three functions matches the model, around a leap day" {
   leap_day = Date.of(2028, 2, 29) else panic("that's a date")
   for days in -1..=1 { expect_same_day(world, [5], plus(leap_day, days)) }
 }
-
-type Nth = Int where 1 <= it <= 31
 
 test "the suggested shift mends a leak, and a shorter one doesn't" (
   world: World,

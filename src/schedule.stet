@@ -1,5 +1,5 @@
-// The days on which forecasts are made.
-import ./calendar { Day, cycle_days, days_since_monday, end_of, month_with, start_of }
+// The days on which forecasts are made, or a source's figures are released.
+import ./calendar { Day, Month, cycle_days, days_since_monday, end_of, month_with, start_of }
 
 // Whether each Weekday is listed, from Monday to Sunday.
 pub type Weekdays = [Bool; 7] where it.has(true)
@@ -9,8 +9,8 @@ pub type Schedule = daily | weekly(Weekdays) | monthly(DayOfMonth)
 // 2027-01-01. Any day would give the same verdicts, and a recent one gives familiar examples.
 pub const cycle_start = 20_819
 
-// A month that's too short for its forecast day has the forecast on its last day.
-pub spec fn is_forecast_day(schedule: Schedule, day: Int) -> Bool {
+// A month that's too short for the scheduled day uses its last day.
+pub spec fn is_scheduled(schedule: Schedule, day: Int) -> Bool {
   match schedule {
     :daily => true
     :weekly(is_listed) => is_listed[days_since_monday(day)]
@@ -18,11 +18,16 @@ pub spec fn is_forecast_day(schedule: Schedule, day: Int) -> Bool {
   }
 }
 
-// The forecast days in one whole cycle of the calendar, which stand for all of them.
+// Whether any day from `first` to `last` is scheduled.
+pub spec fn falls_within(schedule: Schedule, first: Int, last: Int) -> Bool {
+  any day in first..=last { is_scheduled(schedule, day) }
+}
+
+// The scheduled days in one whole cycle of the calendar, which stand for all of them.
 pub fn Schedule.days(self) -> List<Day> {
-  claim every day in result { is_forecast_day(self, day) }
+  claim every day in result { is_scheduled(self, day) }
   claim every day in cycle_start..cycle_start + cycle_days {
-    if is_forecast_day(self, day) { result.has(day) }
+    if is_scheduled(self, day) { result.has(day) }
   }
 
   // They come once each and in order, or a leak's count of days and its first day would be wrong.
@@ -37,15 +42,46 @@ pub fn Schedule.days(self) -> List<Day> {
   days
 }
 
+// The first scheduled day that's on or after this one.
+pub fn Schedule.first_from(self, day: Day) -> Day {
+  claim day <= result and is_scheduled(self, result) and not falls_within(self, day, result - 1)
+
+  if self is :monthly(nth) {
+    month = calendar.month_of(day)
+    this_months = nth_day(month, nth)
+    return if this_months >= day { this_months } else { nth_day(month + 1, nth) }
+  }
+
+  var first = day
+  while not @falls_on(first) { first += 1 }
+  first
+}
+
+// The last scheduled day that's on or before this one.
+pub fn Schedule.last_through(self, day: Day) -> Day {
+  claim result <= day and is_scheduled(self, result) and not falls_within(self, result + 1, day)
+
+  if self is :monthly(nth) {
+    month = calendar.month_of(day)
+    this_months = nth_day(month, nth)
+    return if this_months <= day { this_months } else { nth_day(month - 1, nth) }
+  }
+
+  var last = day
+  while not @falls_on(last) { last -= 1 }
+  last
+}
+
 fn Schedule.falls_on(self, day: Day) -> Bool {
-  claim result == is_forecast_day(self, day)
+  claim result == is_scheduled(self, day)
 
   match self {
     :daily => true
     :weekly(is_listed) => is_listed[Int(calendar.weekday_of(day))]
-    :monthly(nth) => {
-      month = calendar.month_of(day)
-      day == min(calendar.first_day(month) + nth - 1, calendar.last_day(month))
-    }
+    :monthly(nth) => day == nth_day(calendar.month_of(day), nth)
   }
+}
+
+fn nth_day(month: Month, nth: DayOfMonth) -> Day {
+  min(calendar.first_day(month) + nth - 1, calendar.last_day(month))
 }

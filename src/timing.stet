@@ -2,16 +2,25 @@
 // of a step matters here, so an average and a sum over the same days are the same step.
 part proofs/timing
 
-import ./calendar { Day, end_of, month_with, months_after, start_of }
+import ./calendar { Day, Period, end_of, end_of_period, month_with, months_after, start_of }
+import ./schedule { Schedule, falls_within }
 
 // A position in a list of steps. A step only refers to steps that come before it.
 pub type StepId = Int
 
-// When a source's value for a day comes out.
+// When a source's value for a day comes out. A periodic one is due `delay` days after its period's
+// last day, or before it if that's negative, and comes out with the first release from then on.
 pub type Publication =
-  | daily(delay: Int)    // after the day itself, or before it if the delay is negative
-  | monthly(delay: Int)  // after the last day of its month
-  | in_advance           // before any forecast is made
+  | periodic(Period, delay: Int, released: Schedule)
+  | in_advance  // before any forecast is made
+
+pub spec fn is_published(publication: Publication, day: Int, today: Int) -> Bool {
+  match publication {
+    :periodic(period, delay, released) =>
+      falls_within(released, end_of_period(period, day) + delay, today)
+    :in_advance => true
+  }
+}
 
 // A run of days, including both ends.
 pub data Span { first: Int, last: Int } where first <= last
@@ -62,9 +71,8 @@ pub spec fn exists(steps: [Step], id: Int, day: Int, today: Int) -> Bool {
 
   if not 0 <= id < steps.size { return false }
   match steps[id] {
-    :constant | :source(:in_advance) => true
-    :source(:daily(delay)) => day + delay <= today
-    :source(:monthly(delay)) => end_of(month_with(day)) + delay <= today
+    :constant => true
+    :source(publication) => is_published(publication, day, today)
     :window(of, offsets) => 0 <= of < id
       and every used in day + offsets.first..=day + offsets.last { exists(steps, of, used, today) }
     :months_ago(of, months) => 0 <= of < id and exists(steps, of, months_after(day, -months), today)
@@ -123,8 +131,8 @@ pub fn known_on(steps: [Step], today: Day) -> List<Known> {
 fn known_of(step: Step, earlier: [Known], today: Day) -> Known {
   match step {
     :constant | :source(:in_advance) => :every_day
-    :source(:daily(delay)) => :through(today - delay)
-    :source(:monthly(delay)) => :through(latest_month_end(today - delay))
+    :source(:periodic(period, delay, released)) =>
+      :through(latest_end(period, released.last_through(today) - delay))
     :window(of, offsets) => {
       :through(newest) = earlier[of] else return :every_day
       :through(newest - offsets.last)
@@ -135,7 +143,7 @@ fn known_of(step: Step, earlier: [Known], today: Day) -> Known {
     }
     :whole_month(of) => {
       newest = if earlier[of] is :through(day) { min(day, today) } else { today }
-      :through(latest_month_end(newest))
+      :through(latest_end(:month, newest))
     }
     :month_to_date(of) => earlier[of]
     :combine(left, right) => match (earlier[left], earlier[right]) {
@@ -145,13 +153,16 @@ fn known_of(step: Step, earlier: [Known], today: Day) -> Known {
   }
 }
 
-// The latest day, up to and including this one, that ends a month.
-fn latest_month_end(day: Day) -> Day {
-  claim end_of(month_with(result)) == result <= day < end_of(month_with(result + 1)) by {
+// The latest day, up to and including this one, that ends a period.
+fn latest_end(period: Period, day: Day) -> Day {
+  claim end_of_period(period, result) == result <= day < end_of_period(period, result + 1) by {
     calendar.compare_with_month(result, month_with(day + 1) - 1)
   }
 
-  calendar.first_day(calendar.month_of(day + 1)) - 1
+  match period {
+    :day => day
+    :month => calendar.first_day(calendar.month_of(day + 1)) - 1
+  }
 }
 
 // The last day that lands on or before `newest` when it's moved back by some months. Several days
@@ -190,10 +201,9 @@ pub proof fn no_total_comes_early(steps: [Step], id: Int, source: Int, day: Int,
   require exists(steps, id, day, today)
   claim if steps[id] is :whole_month(of) {
     end_of(month_with(day)) <= today
-      and if uses_unlagged(steps, of, source)
-          and steps[source] is :source(:daily(delay) | :monthly(delay)) {
-            end_of(month_with(day)) + delay <= today
-          }
+      and if uses_unlagged(steps, of, source) and steps[source] is :source(:periodic(_, delay, _)) {
+        end_of(month_with(day)) + delay <= today
+      }
   }
 
   if steps[id] is :whole_month(of) and uses_unlagged(steps, of, source) {

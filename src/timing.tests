@@ -1,4 +1,4 @@
-import ./helpers { on }
+import ./helpers { daily_source, monthly_source, on, weekly_on }
 
 // The newest day that the last step has a value for.
 fn newest(steps: [Step], today: Str) -> Text {
@@ -8,18 +8,29 @@ fn newest(steps: [Step], today: Str) -> Text {
   }
 }
 
-const sales: Step = :source(:daily(2))
+const sales: Step = daily_source(2)
 const promotions: Step = :source(:in_advance)
 
 test "a source is known up to its delay" {
   expect newest([sales], "2027-03-10") == "2027-03-08"
-  expect newest([:source(:daily(-28))], "2027-03-01") == "2027-03-29"
+  expect newest([daily_source(-28)], "2027-03-01") == "2027-03-29"
   expect newest([promotions], "2027-03-10") == "every day"
 }
 
 test "a monthly source comes out after its month and its delay" {
-  expect newest([:source(:monthly(15))], "2027-03-14") == "2027-01-31"
-  expect newest([:source(:monthly(15))], "2027-03-15") == "2027-02-28"
+  expect newest([monthly_source(15)], "2027-03-14") == "2027-01-31"
+  expect newest([monthly_source(15)], "2027-03-15") == "2027-02-28"
+}
+
+test "a released source only moves on at each release" {
+  tuesdays = daily_source(2, weekly_on([:tuesday]))
+  expect newest([tuesdays], "2027-03-08") == "2027-02-28"
+  expect newest([tuesdays], "2027-03-09") == "2027-03-07"
+  expect newest([monthly_source(10, :monthly(31))], "2028-02-28") == "2027-12-31"
+  expect newest([monthly_source(10, :monthly(31))], "2028-02-29") == "2028-01-31"
+
+  // January's figure is due on the 21st, so it misses February's release.
+  expect newest([monthly_source(21, :monthly(20))], "2027-03-19") == "2026-12-31"
 }
 
 test "a window waits for its last day" {
@@ -43,5 +54,5 @@ test "the last days of March all look back to the end of February" {
 
 test "a combination waits for its latest ingredient" {
   expect newest([sales, promotions, :combine(1, 0)], "2027-03-10") == "2027-03-08"
-  expect newest([sales, :source(:daily(5)), :combine(0, 1)], "2027-03-10") == "2027-03-05"
+  expect newest([sales, daily_source(5), :combine(0, 1)], "2027-03-10") == "2027-03-05"
 }

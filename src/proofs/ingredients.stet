@@ -208,8 +208,7 @@ proof fn is_exact(found: Trace, id: Int) {
 // The part of `exists` that's about a step itself, and not about its ingredients.
 spec fn is_released(step: Step, day: Int, today: Int) -> Bool {
   match step {
-    :source(:daily(delay)) => day + delay <= today
-    :source(:monthly(delay)) => end_of(month_with(day)) + delay <= today
+    :source(publication) => timing.is_published(publication, day, today)
     :whole_month(_) => end_of(month_with(day)) <= today
     else => true
   }
