@@ -74,6 +74,8 @@ used from the first release day on or after the day that it would otherwise be a
 | `centered_mean(x, 7)` | The day itself and 3 on each side. The size has to be odd |
 | `monthly_total(x)` | The day's whole month, which has to have closed. Last month's is `shift_months(monthly_total(x), 1)` |
 | `month_to_date_total(x)` | From the 1st to the day itself |
+| `weekly_total(x, ending Sunday)` | The day's whole week, here Monday to Sunday. It waits only for those days of `x`, so this week's total of a plan is known in advance |
+| `week_to_date_total(x, ending Sunday)` | From the week's first day to the day itself |
 | `+ - * /`, `abs(x)`, `log(x)`, `exp(x)`, `sqrt(x)`, `min(x, y)`, `max(x, y)` | The day itself |
 
 Formulas can be nested, and can hold numbers and parentheses. In a function's name, `mean` or `total`

@@ -6,8 +6,8 @@ pub type Day = Int    // Days since 1970-01-01.
 pub type Month = Int  // Months since January of the year 0.
 pub type Weekday = monday | tuesday | wednesday | thursday | friday | saturday | sunday
 
-// The days that one of a source's figures covers.
-pub type Period = day | month
+// The days that one figure or one total covers.
+pub type Period = day | week(ending: Weekday) | month
 
 // The calendar repeats every 400 years, weekdays included.
 pub const cycle_days = 146_097
@@ -62,10 +62,18 @@ pub spec fn months_after(day: Int, months: Int) -> Int {
 // How many days come before this one in its week, so that Monday is 0, as in a Weekday.
 pub spec fn days_since_monday(day: Int) -> Int { (day - a_monday).floor_mod(7) }
 
+// The last day of the week that a day falls in, for weeks that end on `ending`.
+pub spec fn end_of_week(day: Int, ending: Weekday) -> Int {
+  claim day <= result < day + 7 and days_since_monday(result) == Int(ending)
+
+  day + (Int(ending) - days_since_monday(day)).floor_mod(7)
+}
+
 // The first and the last day of the period that a day falls in.
 pub spec fn start_of_period(period: Period, day: Int) -> Int {
   match period {
     :day => day
+    :week(ending) => end_of_week(day, ending) - 6
     :month => start_of(month_with(day))
   }
 }
@@ -73,6 +81,7 @@ pub spec fn start_of_period(period: Period, day: Int) -> Int {
 pub spec fn end_of_period(period: Period, day: Int) -> Int {
   match period {
     :day => day
+    :week(ending) => end_of_week(day, ending)
     :month => end_of(month_with(day))
   }
 }
@@ -120,11 +129,28 @@ pub fn weekday_of(day: Day) -> Weekday {
   Weekday.all[(day - a_monday).floor_mod(7)]
 }
 
+fn last_day_of_week(day: Day, ending: Weekday) -> Day {
+  claim result == end_of_week(day, ending)
+
+  day + (a_monday + Int(ending) - day).floor_mod(7)
+}
+
+pub fn Period.first_day(self, day: Day) -> Day {
+  claim result == start_of_period(self, day)
+
+  match self {
+    :day => day
+    :week(ending) => last_day_of_week(day, ending) - 6
+    :month => first_day(month_of(day))
+  }
+}
+
 pub fn Period.last_day(self, day: Day) -> Day {
   claim result == end_of_period(self, day)
 
   match self {
     :day => day
+    :week(ending) => last_day_of_week(day, ending)
     :month => last_day(month_of(day))
   }
 }

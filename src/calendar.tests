@@ -11,6 +11,11 @@ test "adding months agrees with the standard library's calendar" (day: i16, mont
   expect add_months(day, months) == expected.day_number()
 }
 
+test "a week ends on its weekday, by the standard library's calendar" (day: i16, ending: Weekday) {
+  last = Period.week(ending).last_day(day)
+  expect 0 <= last - day < 7 and time.Date.from_day_number(last).weekday() == Int(ending) + 1
+}
+
 test "a month that's too short gives its last day" {
   january_31 = last_day(2028 * 12)
   expect format(add_months(january_31, 1)) == "2028-02-29"

@@ -40,8 +40,7 @@ pub fn Definitions.unused_columns(self) -> List<Column> {
     if not is_used[id] { continue }
     match step {
       :constant | :source(_) => {}
-      :window(of, _) | :months_ago(of, _) | :whole_month(of) | :month_to_date(of) =>
-        is_used[of] = true
+      :window(of, _) | :months_ago(of, _) | :whole(of, _) | :to_date(of, _) => is_used[of] = true
       :combine(left, right) => {
         is_used[left] = true
         is_used[right] = true

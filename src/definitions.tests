@@ -87,6 +87,12 @@ test "a column owns its steps, even if it only renames another" {
   ]
 }
 
+test "the words for weeks and releases can still be names" {
+  name = each("weekly", "ending", "released", "Sunday", "weekly_total", "week_to_date_total")
+  file = read("{start}{name} = sales\na = weekly_total({name}, ending Sunday)\ninput a, {name}")
+  expect file.steps[2] == :whole(1, :week(:sunday)) and file.inputs.size == 2
+}
+
 test "every line counts, however it's indented and whatever comes after it" {
   var lines: List<Text> = [
     "source a delay 1 day",
@@ -199,6 +205,7 @@ const statements: List<Text> = [
   "source a known 5 days ahead released on day 20 of each month",
   "a = shift ( sales , 7 ) / rolling_sum ( sales , 2 )",
   "a = min ( shift_months ( sales , 1 ) , centered_std ( sales , 3 ) )",
+  "a = weekly_sum ( week_to_date_max ( sales , ending Friday ) , ending Sunday )",
   "input sales , sales",
 ]
 

@@ -62,7 +62,7 @@ fn causes(file: Definitions, trace: Trace, column: Column, today: Day) -> List<T
   for id in column.first_step..=column.step {
     day = trace.waits_for(id) else continue
     if day <= today { continue }
-    event = if file.steps[id] is :whole_month(_) {
+    event = if file.steps[id] is :whole(_, :month) {
       "its month doesn't close"
     } else {
       "that isn't all published"

@@ -1,5 +1,6 @@
 // Reads a column's formula, such as `rolling_mean(shift(sales, 7), 28) / 2`, into steps.
 import scan { Scanner }
+import ./calendar { Weekday }
 import ./timing { Span, Step, StepId, are_sound, depends_on }
 import ./words
 
@@ -10,6 +11,8 @@ type Function =
   | centered
   | monthly
   | month_to_date
+  | weekly
+  | week_to_date
   | unary
   | extreme
 
@@ -33,6 +36,8 @@ table summary_function(prefix: Str) -> Function? {
   "centered"      => :centered
   "monthly"       => :monthly
   "month_to_date" => :month_to_date
+  "weekly"        => :weekly
+  "week_to_date"  => :week_to_date
   else            => none
 }
 
@@ -138,8 +143,10 @@ fn read_arguments(
     }
     :rolling => add(edit steps, :window(of, read_window(edit line, is_centered: false)))
     :centered => add(edit steps, :window(of, read_window(edit line, is_centered: true)))
-    :monthly => add(edit steps, :whole_month(of))
-    :month_to_date => add(edit steps, :month_to_date(of))
+    :monthly => add(edit steps, :whole(of, :month))
+    :month_to_date => add(edit steps, :to_date(of, :month))
+    :weekly => add(edit steps, :whole(of, :week(read_ending(edit line))))
+    :week_to_date => add(edit steps, :to_date(of, :week(read_ending(edit line))))
     :unary => of
     :extreme => {
       // A lone argument could be meant as the extreme of all time, which isn't checked.
@@ -168,6 +175,15 @@ fn read_window(edit line: Scanner, is_centered: Bool) -> Span {
   }
 
   Span { first: -(days / 2), last: days / 2 }
+}
+
+fn read_ending(edit line: Scanner) -> Weekday {
+  at = words.next_offset(edit line)
+  if not line.eat_token(",") {
+    fail line.error_at(at, "expected a comma and the week's last day, as in `, ending Sunday`")
+  }
+
+  words.week_ending(edit line)
 }
 
 // The step that gives another's value from some days earlier.

@@ -28,8 +28,23 @@ test "a rolling window ends on its own day, and a centered one surrounds it" {
 }
 
 test "months" {
-  expect steps_of("monthly_total(sales)") == [:whole_month(0)]
-  expect steps_of("month_to_date_sum(price)") == [:month_to_date(1)]
+  expect steps_of("monthly_total(sales)") == [:whole(0, :month)]
+  expect steps_of("month_to_date_sum(price)") == [:to_date(1, :month)]
+}
+
+test "weeks" {
+  expect steps_of("weekly_total(sales, ending Sunday)") == [:whole(0, :week(:sunday))]
+  expect steps_of("week_to_date_sum(price,ending FRIDAY )") == [:to_date(1, :week(:friday))]
+}
+
+test "a week has no default, and the message shows how to end one" {
+  expect error_of("weekly_total(sales)")
+    == "19: expected a comma and the week's last day, as in `, ending Sunday`"
+  expect error_of("week_to_date_total(sales)").starts_with("25: expected a comma and")
+  for (rest, column) in [("", 21), ("Sunday", 21), ("7", 21), ("ending", 27), ("ending Sun", 28)] {
+    expect error_of("weekly_total(sales, {rest})")
+      == "{column}: expected the week's last day, as in `ending Sunday`"
+  }
 }
 
 test "arithmetic keeps every ingredient" {
@@ -42,8 +57,10 @@ test "every statistic can end the name of every summary" {
   statistic = each("total", "sum", "mean", "average", "median", "min", "max", "std", "count")
   expect steps_of("rolling_{statistic}(sales, 5)") == [window(0, -4, 0)]
   expect steps_of("centered_{statistic}(sales, 5)") == [window(0, -2, 2)]
-  expect steps_of("monthly_{statistic}(sales)") == [:whole_month(0)]
-  expect steps_of("month_to_date_{statistic}(sales)") == [:month_to_date(0)]
+  expect steps_of("monthly_{statistic}(sales)") == [:whole(0, :month)]
+  expect steps_of("month_to_date_{statistic}(sales)") == [:to_date(0, :month)]
+  expect steps_of("weekly_{statistic}(sales, ending Monday)") == [:whole(0, :week(:monday))]
+  expect steps_of("week_to_date_{statistic}(sales, ending Monday)") == [:to_date(0, :week(:monday))]
 }
 
 test "a function of one value keeps that value's timing" {
@@ -62,7 +79,7 @@ test "min and max keep every argument" {
 
 test "functions nest from the inside out" {
   expect steps_of("shift_months(monthly_max(rolling_std(shift(sales, 2) * price, 3)), 1)")
-    == [window(0, -2, -2), :combine(2, 1), window(3, -2, 0), :whole_month(4), :months_ago(5, 1)]
+    == [window(0, -2, -2), :combine(2, 1), window(3, -2, 0), :whole(4, :month), :months_ago(5, 1)]
 }
 
 // `mean(sales)` would be the mean of all time, future included.

@@ -2,8 +2,8 @@
 part proofs/ingredients
 
 import ./calendar {
-  Day, end_of, end_of_period, first_day, last_day, month_of, month_with, months_after, start_of,
-  start_of_period,
+  Day, Period, end_of, end_of_period, first_day, last_day, month_of, month_with, months_after,
+  start_of, start_of_period,
 }
 import ./schedule { is_scheduled }
 import ./timing { Span, Step, StepId, are_sound, exists, is_made_from }
@@ -26,7 +26,7 @@ pub spec fn first_read(step: Step, day: Int) -> Int {
   match step {
     :window(_, offsets) => day + offsets.first
     :months_ago(_, months) => months_after(day, -months)
-    :whole_month(_) | :month_to_date(_) => start_of(month_with(day))
+    :whole(_, period) | :to_date(_, period) => start_of_period(period, day)
     :constant | :source(_) | :combine(_, _) => day
   }
 }
@@ -35,8 +35,8 @@ pub spec fn last_read(step: Step, day: Int) -> Int {
   match step {
     :window(_, offsets) => day + offsets.last
     :months_ago(_, months) => months_after(day, -months)
-    :whole_month(_) => end_of(month_with(day))
-    :constant | :source(_) | :combine(_, _) | :month_to_date(_) => day
+    :whole(_, period) => end_of_period(period, day)
+    :constant | :source(_) | :combine(_, _) | :to_date(_, _) => day
   }
 }
 
@@ -95,7 +95,7 @@ fn follow(step: Step, at: StepId, edit needed: List<Dates>) {
   needed[at] = merged(replace(edit needed[at], []))
   match step {
     :constant | :source(_) => {}
-    :window(of, _) | :months_ago(of, _) | :whole_month(of) | :month_to_date(of) => {
+    :window(of, _) | :months_ago(of, _) | :whole(of, _) | :to_date(of, _) => {
       used = days_read(step, needed[at])
       needed[of].append(used)
     }
@@ -119,9 +119,9 @@ pub fn Trace.dates(self, id: StepId) -> Dates {
 
   proof is_exact(self, id)
   if @steps[id] is not :source(:periodic(:month, _, _)) { return @needed[id] }
-  months = days_read(:whole_month(id), @needed[id])
+  months = days_read(:whole(id, :month), @needed[id])
   prove every day: Day { covers(months, day) == @shows(id, day) } by {
-    whole_months_are_read(months, :whole_month(id), @needed[id], day)
+    whole_months_are_read(months, :whole(id, :month), @needed[id], day)
   }
 
   merged(months)
@@ -152,9 +152,9 @@ pub fn Trace.waits_for(self, id: StepId) -> Day? {
   match @steps[id] {
     :source(:periodic(period, delay, released)) =>
       released.first_from(period.last_day(newest) + delay)
-    :whole_month(_) => last_day(month_of(newest))
-    :source(:in_advance) | :constant => none
-    :window(_, _) | :months_ago(_, _) | :month_to_date(_) | :combine(_, _) => none
+    :whole(_, :month) => last_day(month_of(newest))
+    :source(:in_advance) | :constant | :whole(_, :day | :week(_)) => none
+    :window(_, _) | :months_ago(_, _) | :to_date(_, _) | :combine(_, _) => none
   }
 }
 
@@ -196,7 +196,7 @@ pub proof fn nothing_comes_early(
         ..=today {
       is_scheduled(released, day_out)
     }
-    :whole_month(_) => end_of(month_with(used)) <= today
+    :whole(_, :month) => end_of(month_with(used)) <= today
     else => true
   }
 
@@ -215,8 +215,8 @@ fn days_read(step: Step, dates: [Span]) -> List<Span> {
     match step {
       :window(_, offsets) => spans.push(widened(span, offsets))
       :months_ago(_, months) => spans.append(months_earlier(span, months))
-      :whole_month(_) => spans.push(whole_months(span))
-      :month_to_date(_) => spans.push(from_month_start(span))
+      :whole(_, period) => spans.push(whole_periods(span, period))
+      :to_date(_, period) => spans.push(from_period_start(span, period))
       :constant | :source(_) | :combine(_, _) => spans.push(span)
     }
 
@@ -252,10 +252,12 @@ fn widened(span: Span, offsets: Span) -> Span {
   Span { first: span.first + offsets.first, last: span.last + offsets.last }
 }
 
-fn from_month_start(span: Span) -> Span { Span { ..span, first: first_day(month_of(span.first)) } }
+fn from_period_start(span: Span, period: Period) -> Span {
+  Span { ..span, first: period.first_day(span.first) }
+}
 
-fn whole_months(span: Span) -> Span {
-  Span { ..from_month_start(span), last: last_day(month_of(span.last)) }
+fn whole_periods(span: Span, period: Period) -> Span {
+  Span { ..from_period_start(span, period), last: period.last_day(span.last) }
 }
 
 // Each month moves by itself, since a short one doesn't reach the end of a longer one.

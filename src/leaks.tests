@@ -14,13 +14,13 @@ test "a value that comes out on the forecast day is safe, and one a day later le
 }
 
 test "last month's total leaks only at the start of a month" {
-  steps: List<Step> = [sales, :whole_month(0), :months_ago(1, 1)]
+  steps: List<Step> = [sales, :whole(0, :month), :months_ago(1, 1)]
   leak = Leak { extra_lag: 1, worst_day: on("2027-01-01"), leaking_days: 12 }
   expect find(steps, [2], 0, days_of_2027()) == [leak]
 }
 
 test "the lag is the one that the worst day needs, in whatever order the days come" {
-  steps: List<Step> = [sales, :whole_month(0)]
+  steps: List<Step> = [sales, :whole(0, :month)]
   days = [on("2027-03-20"), on("2027-02-01"), on("2027-03-01"), on("2027-03-20")]
   leak = Leak { extra_lag: 32, worst_day: on("2027-02-01"), leaking_days: 4 }
   expect find(steps, [1], 0, days) == [leak]

@@ -219,6 +219,35 @@ test "a monthly forecast can fall before the weekly release that ends last month
   })
 }
 
+test "this week's total of a plan passes, and last week's sales may not" with scenarios {
+  text = """
+    forecast 7 days ahead every Monday
+    source sales delay 2 days
+    source promotions known in advance
+    promo_days = weekly_total(promotions, ending Sunday)
+    last_week = shift(weekly_total(sales, ending Sunday), 14)
+    input promo_days, last_week
+    """
+  expected = """
+    ok    promo_days
+
+    LEAK  last_week, on every forecast day
+          The forecast made on 2027-01-04 for 2027-01-11 can't have it until 2027-01-05:
+            line 5: last_week = shift(weekly_total(sales, ending Sunday), 14)
+              needed for 2027-01-11
+            line 2: source sales delay 2 days
+              needed for 2026-12-28 to 2027-01-03
+              but that isn't all published until 2027-01-05
+          Smallest extra lag: 1 day, as in shift(last_week, 1)
+
+    1 leak in 2 inputs.
+
+    """
+  with_file(text, () => {
+    expect run_command("check f") == CommandResult { exit_code: 1, stdout: expected }
+  })
+}
+
 fn refusal(message: Str) -> CommandResult {
   CommandResult { exit_code: 2, stderr: "hindsight: {message}\n" }
 }
@@ -238,6 +267,16 @@ test "a source that's known in advance can't be released" with scenarios {
     expect run_command("check f")
       == refusal("f:2:36: a source that's known in advance can't have release days")
   })
+}
+
+test "a weekly total has to say when its week ends" with scenarios {
+  with_file(
+    "forecast 7 days ahead\nsource sales delay 2 days\nweek = weekly_total(sales)\ninput week\n",
+    () => {
+      expect run_command("check f")
+        == refusal("f:3:26: expected a comma and the week's last day, as in `, ending Sunday`")
+    },
+  )
 }
 
 test "a file with nothing to check doesn't pass" with scenarios {

@@ -70,6 +70,8 @@ type Formula =
   | centered(Back, Days, Statistic)
   | monthly(Back, Statistic)
   | month_to_date(Back, Statistic)
+  | weekly(Back, Weekday, Statistic)
+  | week_to_date(Back, Weekday, Statistic)
   | ratio(Back, Back)
   | other(Pointwise)
 
@@ -133,6 +135,9 @@ fn World.formula_text(self, at: Int) -> Text {
     :centered(of, side, kind) => "centered_{kind.name}({@argument(at - of)}, {2 * side + 1})"
     :monthly(of, kind) => "monthly_{kind.name}({@argument(at - of)})"
     :month_to_date(of, kind) => "month_to_date_{kind.name}({@argument(at - of)})"
+    :weekly(of, ending, kind) => "weekly_{kind.name}({@argument(at - of)}, ending {ending.name})"
+    :week_to_date(of, ending, kind) =>
+      "week_to_date_{kind.name}({@argument(at - of)}, ending {ending.name})"
     :ratio(left, right) => "{@argument(at - left)} / (1 + {@argument(at - right)})"
     :other(:renamed(of)) => @argument(at - of)
     :other(:unary(of, function)) => "-{function.name}({@argument(at - of)})"
@@ -149,6 +154,7 @@ fn Formula.arguments(self) -> List<Back> {
   match self {
     :shift(of, _) | :shift_months(of, _) | :rolling(of, _, _) | :centered(of, _, _) => [of]
     :monthly(of, _) | :month_to_date(of, _) | :other(:renamed(of) | :unary(of, _)) => [of]
+    :weekly(of, _, _) | :week_to_date(of, _, _) => [of]
     :ratio(a, b) | :other(:arithmetic(a, b, _) | :extreme(a, b, none, _)) => [a, b]
     :other(:extreme(a, b, some(c), _)) => [a, b, c]
   }
@@ -163,6 +169,8 @@ fn Formula.dates_used(self, date: Date) -> List<Date> {
     :centered(_, side, _) => plus(date, -side).through(plus(date, side))
     :monthly(_, _) => month_start(date).through(month_end(date))
     :month_to_date(_, _) => month_start(date).through(date)
+    :weekly(_, ending, _) => week_start(date, ending).through(week_end(date, ending))
+    :week_to_date(_, ending, _) => week_start(date, ending).through(date)
     :ratio(_, _) | :other(_) => [date]
   }
 }
@@ -179,6 +187,8 @@ fn Facts.is_late(self, today: Date) -> Bool { @waits.any(wait => wait.day > toda
 fn plus(date: Date, days: Int) -> Date { date.plus_days(days) else panic("that's near 2027") }
 fn month_start(date: Date) -> Date { date.year_month().first_day() }
 fn month_end(date: Date) -> Date { date.year_month().last_day() }
+fn week_start(date: Date, ending: Weekday) -> Date { plus(week_end(date, ending), -6) }
+fn week_end(date: Date, ending: Weekday) -> Date { Schedule.weekdays(ending, []).next(date) }
 
 // When a figure would come out if the source had no release days.
 fn Source.due(self, date: Date) -> Date? {
@@ -381,6 +391,8 @@ const one_of_each: List<Formula> = [
   :centered(1, 1, :std),
   :monthly(1, :count),
   :month_to_date(1, :min),
+  :weekly(1, :monday, :sum),
+  :week_to_date(1, :tuesday, :max),
   :ratio(3, 1),
   :other(:unary(1, :sqrt)),
   :other(:extreme(3, 1, none, :min)),

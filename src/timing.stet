@@ -2,7 +2,7 @@
 // of a step matters here, so an average and a sum over the same days are the same step.
 part proofs/timing
 
-import ./calendar { Day, Period, end_of, end_of_period, month_with, months_after, start_of }
+import ./calendar { Day, Period, end_of, end_of_period, month_with, months_after, start_of_period }
 import ./schedule { Schedule, falls_within }
 
 // A position in a list of steps. A step only refers to steps that come before it.
@@ -30,8 +30,8 @@ pub type Step =
   | source(Publication)
   | window(of: StepId, offsets: Span)  // The offsets are counted from the day of the value.
   | months_ago(of: StepId, months: Int)
-  | whole_month(of: StepId)
-  | month_to_date(of: StepId)
+  | whole(of: StepId, Period)
+  | to_date(of: StepId, Period)
   | combine(left: StepId, right: StepId)
 
 // Whether each step refers only to steps that come before it, so that none is missing or circular.
@@ -39,7 +39,7 @@ pub spec fn are_sound(steps: [Step]) -> Bool {
   every id, step in steps {
     match step {
       :constant | :source(_) => true
-      :window(of, _) | :months_ago(of, _) | :whole_month(of) | :month_to_date(of) => 0 <= of < id
+      :window(of, _) | :months_ago(of, _) | :whole(of, _) | :to_date(of, _) => 0 <= of < id
       :combine(left, right) => 0 <= left < id and 0 <= right < id
     }
   }
@@ -48,7 +48,7 @@ pub spec fn are_sound(steps: [Step]) -> Bool {
 pub spec fn is_made_from(step: Step, ingredient: Int) -> Bool {
   match step {
     :constant | :source(_) => false
-    :window(of, _) | :months_ago(of, _) | :whole_month(of) | :month_to_date(of) => ingredient == of
+    :window(of, _) | :months_ago(of, _) | :whole(of, _) | :to_date(of, _) => ingredient == of
     :combine(left, right) => ingredient == left or ingredient == right
   }
 }
@@ -76,13 +76,14 @@ pub spec fn exists(steps: [Step], id: Int, day: Int, today: Int) -> Bool {
     :window(of, offsets) => 0 <= of < id
       and every used in day + offsets.first..=day + offsets.last { exists(steps, of, used, today) }
     :months_ago(of, months) => 0 <= of < id and exists(steps, of, months_after(day, -months), today)
-    :whole_month(of) => 0 <= of < id
-      and end_of(month_with(day)) <= today
-      and every used in start_of(month_with(day))..=end_of(month_with(day)) {
+    // A month's total waits for the month to close, but a week's waits only for its ingredients.
+    :whole(of, period) => 0 <= of < id
+      and (period is not :month or end_of(month_with(day)) <= today)
+      and every used in start_of_period(period, day)..=end_of_period(period, day) {
         exists(steps, of, used, today)
       }
-    :month_to_date(of) => 0 <= of < id
-      and every used in start_of(month_with(day))..=day { exists(steps, of, used, today) }
+    :to_date(of, period) => 0 <= of < id
+      and every used in start_of_period(period, day)..=day { exists(steps, of, used, today) }
     :combine(left, right) => 0 <= left < id
       and 0 <= right < id
       and exists(steps, left, day, today)
@@ -141,11 +142,15 @@ fn known_of(step: Step, earlier: [Known], today: Day) -> Known {
       :through(newest) = earlier[of] else return :every_day
       :through(last_day_looking_back_to(newest, months))
     }
-    :whole_month(of) => {
+    :whole(of, :month) => {
       newest = if earlier[of] is :through(day) { min(day, today) } else { today }
       :through(latest_end(:month, newest))
     }
-    :month_to_date(of) => earlier[of]
+    :whole(of, period) => {
+      :through(newest) = earlier[of] else return :every_day
+      :through(latest_end(period, newest))
+    }
+    :to_date(of, _) => earlier[of]
     :combine(left, right) => match (earlier[left], earlier[right]) {
       (:through(a), :through(b)) => :through(min(a, b))
       (:every_day, other) | (other, :every_day) => other
@@ -159,10 +164,7 @@ fn latest_end(period: Period, day: Day) -> Day {
     calendar.compare_with_month(result, month_with(day + 1) - 1)
   }
 
-  match period {
-    :day => day
-    :month => calendar.first_day(calendar.month_of(day + 1)) - 1
-  }
+  period.first_day(day + 1) - 1
 }
 
 // The last day that lands on or before `newest` when it's moved back by some months. Several days
@@ -199,14 +201,14 @@ pub spec fn uses_unlagged(steps: [Step], id: Int, source: Int) -> Bool {
 // delay of each source in it. For one that's been lagged, see `ingredients.nothing_comes_early`.
 pub proof fn no_total_comes_early(steps: [Step], id: Int, source: Int, day: Int, today: Int) {
   require exists(steps, id, day, today)
-  claim if steps[id] is :whole_month(of) {
+  claim if steps[id] is :whole(of, :month) {
     end_of(month_with(day)) <= today
       and if uses_unlagged(steps, of, source) and steps[source] is :source(:periodic(_, delay, _)) {
         end_of(month_with(day)) + delay <= today
       }
   }
 
-  if steps[id] is :whole_month(of) and uses_unlagged(steps, of, source) {
+  if steps[id] is :whole(of, :month) and uses_unlagged(steps, of, source) {
     unlagged_exists(steps, of, source, end_of(month_with(day)), today)
   }
 }

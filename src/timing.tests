@@ -40,11 +40,19 @@ test "a window waits for its last day" {
 }
 
 test "a monthly total waits for its month to close and its delay to pass" {
-  expect newest([sales, :whole_month(0)], "2028-03-01") == "2028-01-31"
-  expect newest([sales, :whole_month(0)], "2028-03-02") == "2028-02-29"
-  expect newest([promotions, :whole_month(0)], "2027-03-30") == "2027-02-28"
-  expect newest([promotions, :whole_month(0)], "2027-03-31") == "2027-03-31"
-  expect newest([sales, :month_to_date(0)], "2027-03-10") == "2027-03-08"
+  expect newest([sales, :whole(0, :month)], "2028-03-01") == "2028-01-31"
+  expect newest([sales, :whole(0, :month)], "2028-03-02") == "2028-02-29"
+  expect newest([promotions, :whole(0, :month)], "2027-03-30") == "2027-02-28"
+  expect newest([promotions, :whole(0, :month)], "2027-03-31") == "2027-03-31"
+  expect newest([sales, :to_date(0, :month)], "2027-03-10") == "2027-03-08"
+}
+
+test "a weekly total waits only for its ingredients" {
+  expect newest([sales, :whole(0, :week(:sunday))], "2027-03-08") == "2027-02-28"
+  expect newest([sales, :whole(0, :week(:sunday))], "2027-03-09") == "2027-03-07"
+  expect newest([daily_source(-6), :whole(0, :week(:sunday))], "2027-03-08") == "2027-03-14"
+  expect newest([promotions, :whole(0, :week(:sunday))], "2027-03-08") == "every day"
+  expect newest([sales, :to_date(0, :week(:sunday))], "2027-03-08") == "2027-03-06"
 }
 
 test "the last days of March all look back to the end of February" {

@@ -41,6 +41,14 @@ pub fn weekday(edit line: Scanner, problem: Str) -> Weekday {
   Weekday.from_name(word(edit line).lower_ascii()) else fail line.error_at(at, problem)
 }
 
+// Reads a week's last day. Shops disagree about weeks, so there's no default.
+pub fn week_ending(edit line: Scanner) -> Weekday {
+  problem = "expected the week's last day, as in `ending Sunday`"
+  at = next_offset(edit line)
+  if not eat(edit line, "ending") { fail line.error_at(at, problem) }
+  weekday(edit line, problem)
+}
+
 pub fn count(edit line: Scanner) -> Count {
   at = next_offset(edit line)
   digits = word(edit line)

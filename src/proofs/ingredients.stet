@@ -77,7 +77,7 @@ proof fn one_more_month(spans: [Span], moved: Span, span: Span, month: Int, step
 }
 
 proof fn whole_months_are_read(months: [Span], step: Step, dates: [Span], day: Int) {
-  require step is :whole_month(_)
+  require step is :whole(_, :month)
   require has_all_reads(months, step, dates) and has_only_reads(months, step, dates)
   claim covers(months, day)
     == any used in start_of(month_with(day))..=end_of(month_with(day)) { covers(dates, used) }
@@ -209,7 +209,7 @@ proof fn is_exact(found: Trace, id: Int) {
 spec fn is_released(step: Step, day: Int, today: Int) -> Bool {
   match step {
     :source(publication) => timing.is_published(publication, day, today)
-    :whole_month(_) => end_of(month_with(day)) <= today
+    :whole(_, :month) => end_of(month_with(day)) <= today
     else => true
   }
 }

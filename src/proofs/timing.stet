@@ -7,8 +7,8 @@ pub spec fn is_timeless(steps: [Step], id: Int) -> Bool {
   if not 0 <= id < steps.size { return false }
   match steps[id] {
     :constant | :source(:in_advance) => true
-    :source(_) | :whole_month(_) => false
-    :window(of, _) | :months_ago(of, _) | :month_to_date(of) =>
+    :source(_) | :whole(_, :month) => false
+    :window(of, _) | :months_ago(of, _) | :whole(of, _) | :to_date(of, _) =>
       0 <= of < id and is_timeless(steps, of)
     :combine(left, right) =>
       0 <= left < id and 0 <= right < id and is_timeless(steps, left) and is_timeless(steps, right)
@@ -39,8 +39,10 @@ proof fn timeless_exists(steps: [Step], id: Int, day: Int, today: Int) {
       }
     }
     :months_ago(of, months) => timeless_exists(steps, of, months_after(day, -months), today)
-    :month_to_date(of) => {
-      prove every used in start_of(month_with(day))..=day { exists(steps, of, used, today) } by {
+    :whole(of, period) | :to_date(of, period) => {
+      prove every used in start_of_period(period, day)..=end_of_period(period, day) {
+        exists(steps, of, used, today)
+      } by {
         timeless_exists(steps, of, used, today)
       }
     }
@@ -72,15 +74,15 @@ pub proof fn older_exists(steps: [Step], id: Int, older: Int, newer: Int, today:
       calendar.months_are_in_order(month_with(older) - months, month_with(newer) - months)
       older_exists(steps, of, months_after(older, -months), months_after(newer, -months), today)
     }
-    :whole_month(of) => {
-      prove every used in start_of(month_with(older))..=end_of(month_with(older)) {
+    :whole(of, period) => {
+      prove every used in start_of_period(period, older)..=end_of_period(period, older) {
         exists(steps, of, used, today)
       } by {
-        older_exists(steps, of, used, end_of(month_with(newer)), today)
+        older_exists(steps, of, used, end_of_period(period, newer), today)
       }
     }
-    :month_to_date(of) => {
-      prove every used in start_of(month_with(older))..=older {
+    :to_date(of, period) => {
+      prove every used in start_of_period(period, older)..=older {
         exists(steps, of, used, today)
       } by {
         older_exists(steps, of, used, newer, today)
@@ -115,11 +117,12 @@ proof fn latest_ingredient_decides(steps: [Step], id: Int, earlier: [Known], day
     :months_ago(of, months) => if 0 <= of < id {
       exists(steps, id, day, today) == includes(earlier[of], months_after(day, -months))
     }
-    :whole_month(of) => if 0 <= of < id {
+    :whole(of, period) => if 0 <= of < id {
+      is_closed = period is not :month or end_of(month_with(day)) <= today
       exists(steps, id, day, today)
-        == (end_of(month_with(day)) <= today and includes(earlier[of], end_of(month_with(day))))
+        == (is_closed and includes(earlier[of], end_of_period(period, day)))
     }
-    :month_to_date(of) => if 0 <= of < id {
+    :to_date(of, _) => if 0 <= of < id {
       exists(steps, id, day, today) == includes(earlier[of], day)
     }
     :combine(left, right) => if 0 <= left < id and 0 <= right < id {
@@ -158,15 +161,18 @@ pub proof fn timing_repeats(steps: [Step], id: Int, day: Int, today: Int, cycles
       calendar.months_repeat(month_with(day) - months + 1, cycles)
       timing_repeats(steps, of, months_after(day, -months), today, cycles)
     }
-    :whole_month(of) => {
-      prove every used in start_of(month_with(day + moved))..=end_of(month_with(day + moved)) {
+    :whole(of, period) => {
+      prove every used in start_of_period(period, day + moved)..=end_of_period(
+        period,
+        day + moved,
+      ) {
         exists(steps, of, used, today + moved)
       } by {
         timing_repeats(steps, of, used - moved, today, cycles)
       }
     }
-    :month_to_date(of) => {
-      prove every used in start_of(month_with(day + moved))..=day + moved {
+    :to_date(of, period) => {
+      prove every used in start_of_period(period, day + moved)..=day + moved {
         exists(steps, of, used, today + moved)
       } by {
         timing_repeats(steps, of, used - moved, today, cycles)
