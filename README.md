@@ -55,6 +55,7 @@ your rows are dated by the day that the forecast is made, write `forecast 0 days
 | `forecast 7 days ahead every Monday, Thursday` | The same, on each weekday that's listed, in any order |
 | `forecast 7 days ahead on day 5 of each month` | The same, once a month |
 | `source sales delay 2 days` | Monday's value can be used from Wednesday |
+| `source footfall weekly ending Saturday delay 3 days` | One figure for each week from Sunday to Saturday, which can be used from the Tuesday after |
 | `source inflation monthly delay 15 days` | One figure for each month. January's can be used from February 15 |
 | `source weather known 5 days ahead` | Saturday's value can be used from the Monday before |
 | `source promotions known in advance` | Every value can always be used |

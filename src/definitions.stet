@@ -260,6 +260,12 @@ fn read_publication(edit line: Scanner) -> Publication {
     return :periodic(:day, read_days(edit line), read_release(edit line))
   }
 
+  if words.eat(edit line, "weekly") {
+    ending = words.week_ending(edit line)
+    expect_word(edit line, "delay")
+    return :periodic(:week(ending), read_days(edit line), read_release(edit line))
+  }
+
   if words.eat(edit line, "monthly") {
     expect_word(edit line, "delay")
     return :periodic(:month, read_days(edit line), read_release(edit line))
@@ -269,7 +275,8 @@ fn read_publication(edit line: Scanner) -> Publication {
     at = words.next_offset(edit line)
     fail line.error_at(
       at,
-      "expected `delay N days`, `monthly delay N days`, `known N days ahead` or `known in advance`",
+      "expected `delay N days`, `weekly ending Sunday delay N days`, `monthly delay N days`, "
+        + "`known N days ahead` or `known in advance`",
     )
   }
 

@@ -48,6 +48,26 @@ test "each kind of schedule, for a forecast and for a release" {
     == [daily_source(2, expected), monthly_source(10, expected), daily_source(-5, expected)]
 }
 
+test "weekly sources can end their weeks on different days" {
+  file = read("""
+    forecast 0 days ahead
+    source footfall weekly ending Saturday delay 3 days
+    source weekly weekly ending MONDAY delay 1 day released every friday
+    input footfall
+    """)
+  expect file.steps == [
+    :source(:periodic(:week(:saturday), 3, :daily)),
+    :source(:periodic(:week(:monday), 1, weekly_on([:friday]))),
+  ]
+}
+
+test "a weekly source has to say when its week ends" {
+  for (week, column) in [("", 18), ("Saturday", 17), ("ending", 24), ("ending Sat", 24)] {
+    expect mistake_in("source a weekly {week} delay 3 days")
+      == "1:{column}: expected the week's last day, as in `ending Sunday`"
+  }
+}
+
 test "a release without a schedule, a second one, or one of a plan is refused" {
   released = "source a delay 2 days released"
   expect mistake_in(released).starts_with("1:31: expected a schedule, such as `every Tuesday`")
@@ -199,6 +219,7 @@ const statements: List<Text> = [
   "forecast 7 days ahead every Monday , Friday",
   "forecast 7 days ahead on day 5 of each month",
   "source a delay 2 days",
+  "source a weekly ending Saturday delay 3 days",
   "source a known 5 days ahead",
   "source a known in advance",
   "source a delay 2 days released every Monday , Friday",

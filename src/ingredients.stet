@@ -118,13 +118,14 @@ pub fn Trace.dates(self, id: StepId) -> Dates {
   claim are_apart(result)
 
   proof is_exact(self, id)
-  if @steps[id] is not :source(:periodic(:month, _, _)) { return @needed[id] }
-  months = days_read(:whole(id, :month), @needed[id])
-  prove every day: Day { covers(months, day) == @shows(id, day) } by {
-    whole_months_are_read(months, :whole(id, :month), @needed[id], day)
+  :source(:periodic(period, _, _)) = @steps[id] else return @needed[id]
+  if period is :day { return @needed[id] }
+  periods = days_read(:whole(id, period), @needed[id])
+  prove every day: Day { covers(periods, day) == @shows(id, day) } by {
+    whole_periods_are_read(periods, :whole(id, period), period, @needed[id], day)
   }
 
-  merged(months)
+  merged(periods)
 }
 
 pub fn Trace.newest(self, id: StepId) -> Day? {

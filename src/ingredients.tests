@@ -32,6 +32,18 @@ test "a monthly figure covers its month" {
     == "2027-02-01 to 2027-02-28; 2027-03-15"
 }
 
+test "a weekly figure covers its week, even where that runs into another month or year" {
+  footfall = "weekly ending Saturday delay 3 days"
+  expect traced("s", "2027-03-06", footfall) == "2027-02-28 to 2027-03-06; 2027-03-09"
+  expect traced("s", "2027-03-07", footfall) == "2027-03-07 to 2027-03-13; 2027-03-16"
+  expect traced("monthly_total(s)", "2026-12-10", footfall)
+    == "2026-11-29 to 2027-01-02; 2027-01-05"
+  expect traced("weekly_total(s, ending Sunday)", "2027-03-03", footfall)
+    == "2027-02-28 to 2027-03-13; 2027-03-16"
+  expect traced("s", "2027-03-06", "{footfall} released every Monday")
+    == "2027-02-28 to 2027-03-06; 2027-03-15"
+}
+
 test "a fact that's known in advance waits for nothing, but its monthly total does" {
   expect traced("shift(s, -5)", "2027-02-10", "known in advance") == "2027-02-15; any day"
   expect traced("monthly_total(s)", "2027-02-10", "known in advance")

@@ -248,6 +248,88 @@ test "this week's total of a plan passes, and last week's sales may not" with sc
   })
 }
 
+test "a weekday forecast misses some releases and some weekly figures" with scenarios {
+  text = """
+    forecast 1 days ahead every Monday, Tuesday, Wednesday, Thursday, Friday
+    source orders delay 2 days released every Friday, Monday, Wednesday
+    source footfall weekly ending Saturday delay 3 days
+    recent = shift(orders, 3)
+    visits = shift(footfall, 7)
+    input recent, visits
+    """
+  expected = """
+    LEAK  recent, on 40% of forecast days
+          The forecast made on 2027-01-05 for 2027-01-06 can't have it until 2027-01-06:
+            line 4: recent = shift(orders, 3)
+              needed for 2027-01-06
+            line 2: source orders delay 2 days released every Friday, Monday, Wednesday
+              needed for 2027-01-03
+              but that isn't all published until 2027-01-06
+          Smallest extra lag: 1 day, as in shift(recent, 1)
+
+    LEAK  visits, on 20% of forecast days
+          The forecast made on 2027-01-04 for 2027-01-05 can't have it until 2027-01-05:
+            line 5: visits = shift(footfall, 7)
+              needed for 2027-01-05
+            line 3: source footfall weekly ending Saturday delay 3 days
+              needed for 2026-12-27 to 2027-01-02
+              but that isn't all published until 2027-01-05
+          Smallest extra lag: 3 days, as in shift(visits, 3)
+
+    2 leaks in 2 inputs.
+
+    """
+  with_file(text, () => {
+    expect run_command("check f") == CommandResult { exit_code: 1, stdout: expected }
+  })
+}
+
+test "dates follows weekly figures and totals" with scenarios {
+  text = """
+    forecast 7 days ahead
+    source sales delay 2 days
+    source promotions known in advance
+    source footfall weekly ending Saturday delay 3 days
+    promo_days = weekly_total(promotions, ending Sunday)
+    this_week = weekly_total(sales, ending Sunday)
+    old_week = weekly_mean(shift(sales, 14), ending Sunday)
+    so_far = week_to_date_total(sales, ending Saturday)
+    month_visits = monthly_total(footfall)
+    input promo_days
+    """
+  expected = """
+    The forecast made on 2027-03-03 is for 2027-03-10.
+
+    sales: available on 2027-03-12, 9 days too late
+      sales for 2027-03-10
+
+    promotions: known in advance
+      promotions for 2027-03-10
+
+    footfall: available on 2027-03-16, 13 days too late
+      footfall for 2027-03-07 to 2027-03-13
+
+    promo_days: known in advance
+      promotions for 2027-03-08 to 2027-03-14
+
+    this_week: available on 2027-03-16, 13 days too late
+      sales for 2027-03-08 to 2027-03-14
+
+    old_week: available on 2027-03-02, in time
+      sales for 2027-02-22 to 2027-02-28
+
+    so_far: available on 2027-03-12, 9 days too late
+      sales for 2027-03-07 to 2027-03-10
+
+    month_visits: available on 2027-04-06, 34 days too late
+      footfall for 2027-02-28 to 2027-04-03
+
+    """
+  with_file(text, () => {
+    expect run_command("dates f --on 2027-03-03") == CommandResult { stdout: expected }
+  })
+}
+
 fn refusal(message: Str) -> CommandResult {
   CommandResult { exit_code: 2, stderr: "hindsight: {message}\n" }
 }

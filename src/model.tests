@@ -50,7 +50,7 @@ fn Schedule.next(self, date: Date) -> Date {
   day
 }
 
-type Source = daily(Days) | monthly(Days) | ahead(Days) | in_advance
+type Source = daily(Days) | weekly(Weekday, Days) | monthly(Days) | ahead(Days) | in_advance
 
 type Statistic = total | sum | mean | average | median | min | max | std | count
 type Unary = abs | log | exp | sqrt
@@ -103,6 +103,7 @@ fn World.text(self, schedule: Str = "") -> Text {
   for at, source in @sources {
     publication = match source {
       :daily(days) => "delay {days} days"
+      :weekly(ending, days) => "weekly ending {ending.name} delay {days} days"
       :monthly(days) => "monthly delay {days} days"
       :ahead(days) => "known {days} days ahead"
       :in_advance => "known in advance"
@@ -195,6 +196,7 @@ fn Source.due(self, date: Date) -> Date? {
   match self {
     :daily(days) => plus(date, days)
     :ahead(days) => plus(date, -days)
+    :weekly(ending, days) => plus(week_end(date, ending), days)
     :monthly(days) => plus(month_end(date), days)
     :in_advance => none
   }
@@ -208,6 +210,12 @@ fn World.gather(self, at: Int, column: Int, dates: [Date], edit facts: Facts) {
     if source is :monthly(_) {
       for date in dates {
         facts.used[at].extend(month_start(date).through(month_end(date)))
+      }
+    }
+
+    if source is :weekly(ending, _) {
+      for date in dates {
+        facts.used[at].extend(week_start(date, ending).through(week_end(date, ending)))
       }
     }
 

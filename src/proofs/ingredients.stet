@@ -76,11 +76,17 @@ proof fn one_more_month(spans: [Span], moved: Span, span: Span, month: Int, step
   }
 }
 
-proof fn whole_months_are_read(months: [Span], step: Step, dates: [Span], day: Int) {
-  require step is :whole(_, :month)
-  require has_all_reads(months, step, dates) and has_only_reads(months, step, dates)
-  claim covers(months, day)
-    == any used in start_of(month_with(day))..=end_of(month_with(day)) { covers(dates, used) }
+proof fn whole_periods_are_read(
+  spans: [Span],
+  step: Step,
+  period: Period,
+  dates: [Span],
+  day: Int,
+) {
+  require step is :whole(_, read_period) and read_period == period
+  require has_all_reads(spans, step, dates) and has_only_reads(spans, step, dates)
+  claim covers(spans, day)
+    == any used in start_of_period(period, day)..=end_of_period(period, day) { covers(dates, used) }
 
   prove every used: Day { reads(step, used, day) == reads(step, day, used) } by {
     calendar.compare_with_month(used, month_with(day))
