@@ -416,11 +416,14 @@ test "every way to nest three functions matches the model, around a leap day" {
 test "the suggested shift mends a leak, and a shorter one doesn't" (
   world: World,
   nth: Nth,
+  weekday: Weekday,
   offset: Today,
 ) {
-  text = world.text("on day {nth} of each month")
+  set_time_limit(120s)
+  schedule = each(Schedule.day_of_month(nth), :weekdays(weekday, []))
+  text = world.text(schedule.written())
   lag = lag_after_shift(text, world.last(), 0)
-  expect not world.is_late(world.last(), date_of(offset).with_day(nth), lag)
+  expect not world.is_late(world.last(), schedule.next(date_of(offset)), lag)
   expect lag_after_shift(text, world.last(), lag) == 0
   if lag > 0 { expect lag_after_shift(text, world.last(), lag - 1) == 1 }
 }
@@ -473,4 +476,25 @@ test "inputs that leak on only some days match the model, on each kind of schedu
   }
 
   expect_same_schedule(world, [6, 0, 1, 4], schedule, days)
+}
+
+// Weeks, months and releases seldom line up, so these inputs leak on only some days.
+test "a mix of weeks, months and releases matches the model, on whole schedules" {
+  set_time_limit(120s)
+  world = World {
+    sources: [:monthly(2), :daily(1), :weekly(:saturday, 3)],
+    releases: [:weekdays(:friday, [:monday]), :day_of_month(30), none],
+    formulas: [
+      Derived { formula: :shift_months(3, 1) },
+      Derived { formula: :weekly(3, :sunday, :total), is_nested: true },
+      Derived { formula: :monthly(3, :total), is_nested: true },
+      Derived { formula: :shift(2, 30) },
+      Derived { formula: :shift_months(2, 1) },
+    ],
+    horizon: 0,
+  }
+
+  schedule = each(Schedule.weekdays(:tuesday, [:sunday]), :day_of_month(4))
+  days = schedule_of(day => schedule.has(day))
+  expect_same_schedule(world, [3, 6, 7], schedule.written(), days)
 }
