@@ -135,7 +135,7 @@ fn last_day_of_week(day: Day, ending: Weekday) -> Day {
   day + (a_monday + Int(ending) - day).floor_mod(7)
 }
 
-pub fn Period.first_day(self, day: Day) -> Day {
+pub inline fn Period.first_day(self, day: Day) -> Day {
   claim result == start_of_period(self, day)
 
   match self {

@@ -132,6 +132,9 @@ pub fn known_on(steps: [Step], today: Day) -> List<Known> {
 fn known_of(step: Step, earlier: [Known], today: Day) -> Known {
   match step {
     :constant | :source(:in_advance) => :every_day
+    // This runs for every source on every forecast day, so most sources skip the search below.
+    :source(:periodic(:day, delay, :daily)) => :through(today - delay)
+    :source(:periodic(:month, delay, :daily)) => :through(latest_end(:month, today - delay))
     :source(:periodic(period, delay, released)) =>
       :through(latest_end(period, released.last_through(today) - delay))
     :window(of, offsets) => {
