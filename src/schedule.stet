@@ -1,4 +1,6 @@
 // The days on which forecasts are made, or a source's figures are released.
+part proofs/schedule
+
 import ./calendar { Day, Month, cycle_days, days_since_monday, end_of, month_with, start_of }
 
 // Whether each Weekday is listed, from Monday to Sunday.
@@ -49,6 +51,7 @@ pub fn Schedule.first_from(self, day: Day) -> Day {
   if self is :monthly(nth) {
     month = calendar.month_of(day)
     this_months = nth_day(month, nth)
+    proof once_a_month(self, nth, if this_months >= day { month - 1 } else { month })
     return if this_months >= day { this_months } else { nth_day(month + 1, nth) }
   }
 
@@ -64,6 +67,7 @@ pub fn Schedule.last_through(self, day: Day) -> Day {
   if self is :monthly(nth) {
     month = calendar.month_of(day)
     this_months = nth_day(month, nth)
+    proof once_a_month(self, nth, if this_months <= day { month } else { month - 1 })
     return if this_months <= day { this_months } else { nth_day(month - 1, nth) }
   }
 
@@ -83,5 +87,7 @@ fn Schedule.falls_on(self, day: Day) -> Bool {
 }
 
 fn nth_day(month: Month, nth: DayOfMonth) -> Day {
+  claim result == nth_of(month, nth)
+
   min(calendar.first_day(month) + nth - 1, calendar.last_day(month))
 }

@@ -58,6 +58,7 @@ pub proof fn days_repeat(day: Int, cycles: Int) {
   claim month_with(moved) == month_with(day) + cycles * cycle_months
   claim start_of(month_with(moved)) == start_of(month_with(day)) + cycles * cycle_days
   claim end_of(month_with(moved)) == end_of(month_with(day)) + cycles * cycle_days
+  claim days_since_monday(moved) == days_since_monday(day)
 
   months_repeat(month_with(day), cycles)
   compare_with_month(moved, month_with(day) + cycles * cycle_months)

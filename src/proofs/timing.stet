@@ -149,6 +149,8 @@ pub proof fn timing_repeats(steps: [Step], id: Int, day: Int, today: Int, cycles
 
   calendar.days_repeat(day, cycles)
   match steps[id] {
+    :source(:periodic(period, delay, released)) =>
+      schedule.schedule_repeats(released, end_of_period(period, day) + delay, today, cycles)
     :window(of, offsets) => {
       prove every used in day + moved + offsets.first..=day + moved + offsets.last {
         exists(steps, of, used, today + moved)
@@ -162,10 +164,8 @@ pub proof fn timing_repeats(steps: [Step], id: Int, day: Int, today: Int, cycles
       timing_repeats(steps, of, months_after(day, -months), today, cycles)
     }
     :whole(of, period) => {
-      prove every used in start_of_period(period, day + moved)..=end_of_period(
-        period,
-        day + moved,
-      ) {
+      last = end_of_period(period, day + moved)
+      prove every used in start_of_period(period, day + moved)..=last {
         exists(steps, of, used, today + moved)
       } by {
         timing_repeats(steps, of, used - moved, today, cycles)
