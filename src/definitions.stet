@@ -1,6 +1,6 @@
 // Reads the analyst's file, which has one statement on each line.
 import scan { Scanner }
-import ./calendar { Day }
+import ./calendar { Day, Weekday }
 import ./formula
 import ./ingredients { Trace }
 import ./schedule { DayOfMonth, Schedule, Weekdays }
@@ -324,6 +324,14 @@ fn read_schedule(edit line: Scanner) -> Schedule? {
 }
 
 fn read_weekdays(edit line: Scanner) -> Weekdays {
+  // A forecast day that was lost would go unchecked, and a release day that was added would hide
+  // leaks.
+  claim if succeeds {
+    every weekday: Weekday {
+      result[Int(weekday)] == any words.weekday returned read { read == weekday }
+    }
+  }
+
   var is_listed = [false; 7]
   is_listed[Int(words.weekday(edit line, "expected `day`, or a weekday such as `Monday`"))] = true
   while line.eat_token(",") {

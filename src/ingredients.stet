@@ -201,6 +201,11 @@ pub proof fn nothing_comes_early(
     else => true
   }
 
+  // The same for a week, without relying on where `end_of_period` puts its end.
+  claim if steps[ingredient] is :source(:periodic(:week(ending), delay, _)) {
+    any last in used..=today - delay { calendar.days_since_monday(last) == Int(ending) }
+  }
+
   ingredients_exist(steps, id, day, ingredient, used, today)
 }
 

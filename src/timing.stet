@@ -201,7 +201,8 @@ pub spec fn uses_unlagged(steps: [Step], id: Int, source: Int) -> Bool {
 }
 
 // Whatever it totals, a month's total isn't known before the month closes. It also waits for the
-// delay of each source in it. For one that's been lagged, see `ingredients.nothing_comes_early`.
+// delay and the release of each source in it. For one that's been lagged, see
+// `ingredients.nothing_comes_early`.
 pub proof fn no_total_comes_early(steps: [Step], id: Int, source: Int, day: Int, today: Int) {
   require exists(steps, id, day, today)
   claim if steps[id] is :whole(of, :month) {
@@ -211,7 +212,38 @@ pub proof fn no_total_comes_early(steps: [Step], id: Int, source: Int, day: Int,
       }
   }
 
+  claim if steps[id] is :whole(of, :month)
+      and uses_unlagged(steps, of, source)
+      and steps[source] is :source(publication) {
+    is_published(publication, end_of(month_with(day)), today)
+  }
+
   if steps[id] is :whole(of, :month) and uses_unlagged(steps, of, source) {
     unlagged_exists(steps, of, source, end_of(month_with(day)), today)
   }
+}
+
+// A source that's released every day waits for its period and its delay, and nothing else.
+pub proof fn daily_release_changes_nothing(period: Period, delay: Int, day: Int, today: Int) {
+  claim is_published(:periodic(period, delay, :daily), day, today)
+    == (end_of_period(period, day) + delay <= today)
+
+  prove schedule.is_scheduled(:daily, today)
+}
+
+// Whether two lists of steps are the same, except that some sources have been given release days.
+pub spec fn adds_releases(before: [Step], after: [Step]) -> Bool {
+  before.size == after.size and every id in 0..before.size {
+    before[id] == after[id]
+      or (after[id] is :source(:periodic(period, delay, _))
+        and before[id] == :source(:periodic(period, delay, :daily)))
+  }
+}
+
+// Adding `released` to any of the sources never makes a value available sooner.
+pub proof fn releases_only_delay(before: [Step], after: [Step], id: Int, day: Int, today: Int) {
+  require adds_releases(before, after) and exists(after, id, day, today)
+  claim exists(before, id, day, today)
+
+  exists_without_releases(before, after, id, day, today)
 }

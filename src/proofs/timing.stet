@@ -230,3 +230,35 @@ proof fn unlagged_exists(steps: [Step], id: Int, source: Int, day: Int, today: I
     unlagged_exists(steps, of, source, day, today)
   }
 }
+
+proof fn exists_without_releases(before: [Step], after: [Step], id: Int, day: Int, today: Int) {
+  require adds_releases(before, after)
+  decreases max(id, 0)
+  claim if exists(after, id, day, today) { exists(before, id, day, today) }
+
+  if not exists(after, id, day, today) { return }
+  match after[id] {
+    :constant | :source(:in_advance) => {}
+    :source(:periodic(period, delay, _)) => daily_release_changes_nothing(period, delay, day, today)
+    :window(of, offsets) => {
+      prove every used in day + offsets.first..=day + offsets.last {
+        exists(before, of, used, today)
+      } by {
+        exists_without_releases(before, after, of, used, today)
+      }
+    }
+    :months_ago(of, months) =>
+      exists_without_releases(before, after, of, months_after(day, -months), today)
+    :whole(of, period) | :to_date(of, period) => {
+      prove every used in start_of_period(period, day)..=end_of_period(period, day) {
+        if exists(after, of, used, today) { exists(before, of, used, today) }
+      } by {
+        exists_without_releases(before, after, of, used, today)
+      }
+    }
+    :combine(left, right) => {
+      exists_without_releases(before, after, left, day, today)
+      exists_without_releases(before, after, right, day, today)
+    }
+  }
+}
