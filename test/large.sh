@@ -39,3 +39,20 @@ code=0
 grep -qF 'Smallest extra lag' out
 "$PROGRAM" dates far --on 9999-12-31 > out
 grep -qxF 'sales: available on 10547-07-31, 200,000 days too late' out
+
+# 300 sources, each with its own weeks and releases. Only the totals that aren't lagged are leaks.
+awk 'BEGIN {
+  split("Monday Tuesday Wednesday Thursday Friday Saturday Sunday", days)
+  print "forecast 7 days ahead"
+  for (i = 0; i < 300; i++) {
+    released = i % 2 ? "every " days[i % 5 + 1] ", Sunday" : "on day " (i % 31 + 1) " of each month"
+    printf "source s%d weekly ending %s delay 3 days released %s\n", i, days[i % 7 + 1], released
+    printf "c%d = shift(monthly_total(weekly_total(s%d, ending Sunday)), %d)\ninput c%d\n", i, i, i % 3 * 100, i
+  }
+}' > weeks
+code=0
+"$PROGRAM" check weeks > out || code=$?
+[ "$code" = 1 ]
+grep -qxF '100 leaks in 300 inputs.' out
+"$PROGRAM" dates weeks --on 2027-03-01 > out
+grep -qxF 'c0: available on 2027-05-01, 61 days too late' out
