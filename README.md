@@ -82,6 +82,50 @@ used from the first release day on or after the day that it would otherwise be a
 Formulas can be nested, and can hold numbers and parentheses. In a function's name, `mean` or `total`
 can be any of `total sum mean average median min max std count`.
 
+Weekdays can be in upper or lower case. Any weekday can end a week, and there's no default, so `ending`
+is always needed. What's published on the day of a forecast can be used that day.
+
+### Weeks and releases
+
+Here sales are loaded every Tuesday, up to the Sunday before, as in examples/weekly.txt:
+
+    forecast 7 days ahead every Thursday
+    source sales delay 2 days released every Tuesday
+    source footfall weekly ending Saturday delay 3 days
+    source promotions known in advance
+    fresh = shift(sales, 9)
+    visits = shift(footfall, 14)
+    promo_days = weekly_total(promotions, ending Sunday)
+    input fresh, visits, promo_days
+
+`fresh` needs this Tuesday's sales, which only come with next Tuesday's load:
+
+    ok    visits
+    ok    promo_days
+
+    LEAK  fresh, on every forecast day
+          The forecast made on 2027-01-07 for 2027-01-14 can't have it until 2027-01-12:
+            line 5: fresh = shift(sales, 9)
+              needed for 2027-01-14
+            line 2: source sales delay 2 days released every Tuesday
+              needed for 2027-01-05
+              but that isn't all published until 2027-01-12
+          Smallest extra lag: 2 days, as in shift(fresh, 2)
+
+    1 leak in 3 inputs.
+
+A weekly figure counts as its whole week. So `monthly_total(footfall)` draws on, and waits for, the week
+that runs into the next month.
+
+### A monthly total waits for its month
+
+It waits for its own month to close, even over planned or lagged figures. There are two ways round:
+
+| For | This waits for the month to close | So write |
+|-|-|-|
+| This month's plan | `monthly_total(promotions)` | A source of its own: `source monthly_plan known in advance` |
+| This month, a year ago | `monthly_total(shift_months(sales, 12))` | The shift outside: `shift_months(monthly_total(sales), 12)` |
+
 ## How far to trust it
 
 **Proved,** for the definitions as they were read:
@@ -96,8 +140,11 @@ can be any of `total sum mean average median min max std count`.
   totals has closed. So a monthly total waits for its month's end plus the delay of each source in it,
   through any arithmetic, renaming or window. A source that's lagged inside the total is waited for
   only on the dates that are used.
-- The dates that are worked out for a column are exactly the ones that it draws on. A monthly source's
-  figure counts as its whole month.
+- A figure is only published once its day, week or month has ended, its delay has passed, and a release
+  day has then come. For a source that's `known N days ahead`, those days count backward. Giving sources
+  release days never makes anything available sooner, and `released every day` adds no wait.
+- The dates that are worked out for a column are exactly the ones that it draws on. A weekly or monthly
+  source's figure counts as its whole week or month.
 - `dates` lists every column. A column exists from its "available on" day and not before, and is
   called too late just when `check --on` would call it a leak.
 - The columns that are picked for a derivation are just those that the input needs and that are late.
@@ -107,6 +154,7 @@ can be any of `total sum mean average median min max std count`.
 - Nothing in a file that's accepted refers to something missing, or to itself. It has an input.
 - A column depends on every name that was looked up in its formula, and on every shift, window and
   total that was built for it. An `input` line adds each name that's read from it, and removes none.
+- A list of weekdays has just the weekdays that were read for it.
 - Every line is read, up to its comment. No column, input or forecast that a line adds is lost or
   changed by the end of the file.
 
@@ -115,17 +163,19 @@ The proofs are about runs that finish, and don't rule out a crash.
 **Only tested:**
 - That the text means what the tables above say: finding its lines, words and numbers, what each
   statement adds, the days that each function stands for, and refusing mistakes with exit code 2.
-- Which dates fall on the weekday of a weekly forecast.
+- Which dates fall on each weekday, for a forecast, a release or the end of a week.
 - Writing out dates, the sources under each column in `dates`, and how many days late a column is.
 - Writing out a derivation and a share of days. That includes the day that a derivation is shown for,
   and its "but ..." lines.
 - The columns that are named as not checked, and the report's last line.
 
 The whole text of both reports is compared with a slow model for one day at a time, on generated files
-with nested formulas and several inputs. For a schedule's whole 400 years, `check` is compared on small
-generated files with monthly forecasts, and on one file with each kind of schedule.
+with nested formulas, weeks, releases and several inputs. For a schedule's whole 400 years, `check` is
+compared on small generated files with monthly forecasts, on one file with each kind of schedule, and on
+one that mixes weeks, months and releases.
 
 Nothing checks that the definitions match the code that really builds your columns.
 
 `check` tries every forecast day in the calendar's 400-year cycle. For a daily forecast, 1,000 inputs
 with monthly totals take 6 to 10 seconds, and 10,000 up to 100. With `--on`, 10,000 take about a second.
+3,000 inputs that each total a weekly source with its own release days take about 20 seconds.

@@ -99,6 +99,18 @@ test "a total waits for its source's delay, however the source gets into it" wit
   })
 }
 
+test "README.md's ways round a month that's still open work" with scenarios {
+  (formula, exit_code) = each(
+    ("monthly_total(promotions)", 1),
+    ("monthly_plan", 0),
+    ("monthly_total(shift_months(sales, 12))", 1),
+    ("shift_months(monthly_total(sales), 12)", 0),
+  )
+  with_file("{start}source monthly_plan known in advance\nx = {formula}\ninput x", () => {
+    expect run_command("check f --on 2027-03-10").exit_code == exit_code
+  })
+}
+
 test "one forecast day can be checked by itself" with scenarios {
   with_file("forecast 0 days ahead\n{last_month}", () => {
     report = run_command("check f --on 2027-03-02").stdout
