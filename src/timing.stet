@@ -227,8 +227,6 @@ pub proof fn no_total_comes_early(steps: [Step], id: Int, source: Int, day: Int,
 pub proof fn daily_release_changes_nothing(period: Period, delay: Int, day: Int, today: Int) {
   claim is_published(:periodic(period, delay, :daily), day, today)
     == (end_of_period(period, day) + delay <= today)
-
-  prove schedule.is_scheduled(:daily, today)
 }
 
 // Whether two lists of steps are the same, except that some sources have been given release days.
