@@ -192,10 +192,9 @@ pub proof fn nothing_comes_early(
   require are_sound(steps) and exists(steps, id, day, today)
   require draws_on(steps, id, day, ingredient, used)
   claim match steps[ingredient] {
-    :source(:periodic(period, delay, released)) => any day_out in end_of_period(period, used)
-          + delay
-        ..=today {
-      is_scheduled(released, day_out)
+    :source(:periodic(period, delay, released)) => {
+      due = end_of_period(period, used) + delay
+      any release in due..=today { is_scheduled(released, release) }
     }
     :whole(_, :month) => end_of(month_with(used)) <= today
     else => true
