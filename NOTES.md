@@ -1,7 +1,10 @@
 # Notes
 
 ## Open questions about the spec
-None.
+- Is the lag for one source meant to be its own smallest lag? In all of the ticket's cases it equals the
+  input's. But a shift inside a total or a `shift_months` can need more or fewer days than one outside,
+  and sometimes none is enough. Copying the input's lag would then break rule 4. So the source's lag is
+  worked out by itself, and the line is left out if there's none.
 
 ## Rules that must always hold
 1. An input that passes never uses anything that wasn't there on the day of the forecast, however many
@@ -9,13 +12,16 @@ None.
 2. An input is only called a leak if it really is one, with any mix of days, weeks, months and
    releases. Facts that are known in advance aren't leaks.
 3. A monthly total never exists before its month closes and its delay passes.
-4. The suggested lag removes the leak on every forecast day, and one day less doesn't, with any such mix.
+4. A suggested lag, for a whole input or for one source, removes the leak on every forecast day, and one
+   day less doesn't, with any such mix.
 5. The dates that are shown for a column are exactly the ones that it draws on, and it's available on
    the day that its latest ingredient is.
 6. Definitions that the checker can't understand are refused, and never pass.
 7. No value counts as available before the release that carries it, however many shifts, windows and
    totals hide it. Adding `released` to a source never makes anything available sooner.
 8. Nothing that draws on a weekly source's figure exists before its week ends and its delay passes.
+9. A lag is never suggested for a source that's known in advance, or one that the input doesn't draw on.
+10. Suggesting a lag for one source adds its line, and changes nothing else in a report or an exit code.
 
 ## Other rules
 - A monthly total waits for its own month to close, even over planned or lagged figures, and otherwise
@@ -32,7 +38,8 @@ None.
 - A schedule's weekdays can come in any order, and one that's listed twice counts once. An unknown
   weekday is refused, and so is a list that ends in a comma.
 - Weekdays can be in upper or lower case. No word is reserved.
-- The lag is for the whole input, in days, and is the largest that any forecast day needs.
+- A lag is in days, and is the largest that any forecast day needs. With `--on`, only that day counts.
+- A derivation names a source when it shows that source's own line, and not just a formula that uses it.
 - A source has no default delay, and a file needs one `forecast` line and at least one input. Only a
   file's first mistake is reported.
 - A number of days or months is at most 100,000, so a larger lag has to be written as several shifts. A
