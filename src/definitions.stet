@@ -34,20 +34,7 @@ pub fn Definitions.trace(self, column: Column, today: Day) -> Trace {
 
 // The sources and columns that no input depends on.
 pub fn Definitions.unused_columns(self) -> List<Column> {
-  var is_used = List.filled(@steps.size, false)
-  for input in @inputs { is_used[input.step] = true }
-  for id, step in reverse @steps {
-    if not is_used[id] { continue }
-    match step {
-      :constant | :source(_) => {}
-      :window(of, _) | :months_ago(of, _) | :whole(of, _) | :to_date(of, _) => is_used[of] = true
-      :combine(left, right) => {
-        is_used[left] = true
-        is_used[right] = true
-      }
-    }
-  }
-
+  is_used = timing.used_by(@steps, @inputs.map(input => input.step))
   @columns.filter(column => not is_used[column.step])
 }
 

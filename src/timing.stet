@@ -64,6 +64,25 @@ pub spec fn depends_on(steps: [Step], id: Int, ingredient: Int) -> Bool {
   }
 }
 
+// Whether each step goes into any of the inputs.
+pub fn used_by(steps: [Step], inputs: [StepId]) -> List<Bool> {
+  var is_used = List.filled(steps.size, false)
+  for input in inputs { is_used[input] = true }
+  for id, step in reverse steps {
+    if not is_used[id] { continue }
+    match step {
+      :constant | :source(_) => {}
+      :window(of, _) | :months_ago(of, _) | :whole(of, _) | :to_date(of, _) => is_used[of] = true
+      :combine(left, right) => {
+        is_used[left] = true
+        is_used[right] = true
+      }
+    }
+  }
+
+  is_used
+}
+
 // The spec's rules: whether a step's value for `day` exists on `today`. A derived value exists when
 // every one of its ingredients does.
 pub spec fn exists(steps: [Step], id: Int, day: Int, today: Int) -> Bool {
@@ -129,7 +148,8 @@ pub fn known_on(steps: [Step], today: Day) -> List<Known> {
   known
 }
 
-fn known_of(step: Step, earlier: [Known], today: Day) -> Known {
+// What's known of one step, given what's known of those before it.
+pub fn known_of(step: Step, earlier: [Known], today: Day) -> Known {
   match step {
     :constant | :source(:in_advance) => :every_day
     // This runs for every source on every forecast day, so most sources skip the search below.

@@ -1,0 +1,73 @@
+// Finds out whether one source is all that ever makes an input late. If it isn't, then no lag of
+// that source can remove the leak.
+import ./calendar { Day }
+import ./timing { Known, Step, StepId }
+
+pub data Suspect { input: StepId, source: StepId }
+
+// Whether each input would be in time for all of the forecasts, if it weren't for its source.
+pub fn are_sole_causes(
+  steps: [Step],
+  suspects: [Suspect],
+  horizon: Size,
+  days: [Day],
+) -> List<Bool> {
+  is_used = timing.used_by(steps, suspects.map(suspect => suspect.input))
+  var is_sole = List.filled(suspects.size, true)
+  for today in days {
+    if not is_sole.has(true) { break }
+    blame = blame_on(steps, is_used, today)
+    for at, suspect in suspects {
+      known = blame.known_without(suspect.input, suspect.source)
+      if known is :through(newest) and newest < today + horizon { is_sole[at] = false }
+    }
+  }
+
+  is_sole
+}
+
+// What holds each step back on one day. Only its slowest source can make a step later than it would
+// otherwise be, so one pass over the steps answers for all of the sources.
+type Blame { known: List<Known>, slowest: List<StepId>, without_slowest: List<Known> }
+
+fn Blame.known_without(self, id: StepId, source: StepId) -> Known {
+  if source == @slowest[id] { @without_slowest[id] } else { @known[id] }
+}
+
+// Only the steps that are used get an answer.
+fn blame_on(steps: [Step], is_used: [Bool], today: Day) -> Blame {
+  var blame = Blame {
+    known: List.filled(steps.size, :every_day),
+    slowest: List.filled(steps.size, 0),
+    without_slowest: List.filled(steps.size, :every_day),
+  }
+
+  for id, step in steps {
+    if is_used[id] { blame.work_out(id, step, today) }
+  }
+
+  blame
+}
+
+fn Blame.work_out(edit self, id: StepId, step: Step, today: Day) {
+  (slowest, without_slowest) = match step {
+    :constant | :source(_) => (id, Known.every_day)
+    :window(of, _) | :months_ago(of, _) | :whole(of, _) | :to_date(of, _) =>
+      (@slowest[of], timing.known_of(step, @without_slowest, today))
+    :combine(left, right) => {
+      source = @slowest[if is_behind(@known[left], @known[right]) { left } else { right }]
+      (a, b) = (@known_without(left, source), @known_without(right, source))
+      (source, if is_behind(a, b) { a } else { b })
+    }
+  }
+
+  @known[id] = timing.known_of(step, @known, today)
+  @slowest[id] = slowest
+  @without_slowest[id] = without_slowest
+}
+
+fn is_behind(known: Known, other: Known) -> Bool {
+  :through(newest) = known else return false
+  :through(other_newest) = other else return true
+  newest < other_newest
+}
