@@ -182,7 +182,7 @@ pub fn known_of(step: Step, earlier: [Known], today: Day) -> Known {
 }
 
 // The latest day, up to and including this one, that ends a period.
-fn latest_end(period: Period, day: Day) -> Day {
+pub fn latest_end(period: Period, day: Day) -> Day {
   claim end_of_period(period, result) == result <= day < end_of_period(period, result + 1) by {
     calendar.compare_with_month(result, month_with(day + 1) - 1)
   }
@@ -192,7 +192,7 @@ fn latest_end(period: Period, day: Day) -> Day {
 
 // The last day that lands on or before `newest` when it's moved back by some months. Several days
 // can land on the end of a short month.
-fn last_day_looking_back_to(newest: Day, months: Int) -> Day {
+pub fn last_day_looking_back_to(newest: Day, months: Int) -> Day {
   claim months_after(result, -months) <= newest < months_after(result + 1, -months) by {
     calendar.compare_with_month(result, month_with(newest) + months)
   }

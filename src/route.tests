@@ -1,0 +1,30 @@
+import ./definitions
+import ./helpers { on }
+
+// The lag of sales that each formula needs.
+fn lags(formulas: [Str], dates: [Str]) -> List<Int> {
+  var text = "forecast 0 days ahead\nsource sales delay 4 days\nsource plan known in advance\n"
+  for at, formula in formulas { text.add("c{at} = {formula}\ninput c{at}\n") }
+  file = definitions.read(text)
+  needs = file.inputs.map(input => Need { input: input.step, lag: 0 })
+  smallest_lags(file.steps, 0, needs, 0, dates.map(date => on(date)))
+}
+
+test "each input's newest use of the source decides its lag" {
+  formulas = ["sales * plan", "shift(sales, 1) / shift(plan - sales, -5)", "rolling_mean(sales, 9)"]
+  expect lags(formulas, ["2027-03-10", "2027-03-11"]) == [4, 9, 4]
+}
+
+test "a total needs the source to reach the end of its period" {
+  formulas = [
+    "shift_months(monthly_total(sales), 1)",
+    "weekly_total(sales, ending Sunday)",
+    "month_to_date_total(sales)",
+  ]
+  expect lags(formulas, ["2027-03-03"]) == [1, 8, 4]
+}
+
+test "the lag is the one that the worst day needs, in whatever order the days come" {
+  dates = ["2027-03-20", "2027-05-01", "2027-02-03", "2027-03-20"]
+  expect lags(["shift_months(monthly_total(sales), 1)"], dates) == [3]
+}
