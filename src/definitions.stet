@@ -32,6 +32,10 @@ pub fn Definitions.trace(self, column: Column, today: Day) -> Trace {
   ingredients.trace(@steps, column.step, today + @horizon)
 }
 
+pub fn Definitions.sources(self) -> List<Column> {
+  @columns.filter(column => @steps[column.step] is :source(_))
+}
+
 // The sources and columns that no input depends on.
 pub fn Definitions.unused_columns(self) -> List<Column> {
   is_used = timing.used_by(@steps, @inputs.map(input => input.step))

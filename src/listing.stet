@@ -8,11 +8,11 @@ import ./timing { exists }
 // Lists what every column draws on, for the forecast that's made on `today`.
 pub fn dates(file: Definitions, today: Day) -> Text {
   claim result.ends_with(
-    file.columns.flat_map(column => entry(file, column, sources_of(file), today).bytes)
+    file.columns.flat_map(column => entry(file, column, file.sources(), today).bytes)
   )
 
   target = today + file.horizon
-  sources = sources_of(file)
+  sources = file.sources()
   var text = "The forecast made on {calendar.format(today)} is for {calendar.format(target)}.\n"
   spec heading = text
   for done, column in file.columns {
@@ -24,10 +24,6 @@ pub fn dates(file: Definitions, today: Day) -> Text {
   }
 
   text
-}
-
-fn sources_of(file: Definitions) -> List<Column> {
-  file.columns.filter(column => file.steps[column.step] is :source(_))
 }
 
 fn entry(file: Definitions, column: Column, sources: [Column], today: Day) -> Text {

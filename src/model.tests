@@ -182,6 +182,9 @@ type Wait { column: Int, day: Date }
 // The dates of each column that some values use, and the days that they have to wait for.
 type Facts { used: List<Set<Date>>, waits: List<Wait> = [] }
 
+// How many days every use of each source is moved back by.
+type SourceLags = [Int; 3]
+
 fn Facts.available(self) -> Date? { @waits.map(wait => wait.day).max() }
 fn Facts.is_late(self, today: Date) -> Bool { @waits.any(wait => wait.day > today) }
 
@@ -203,7 +206,8 @@ fn Source.due(self, date: Date) -> Date? {
 }
 
 // `column` is the one whose line has this formula, which isn't `at` if the formula is nested.
-fn World.gather(self, at: Int, column: Int, dates: [Date], edit facts: Facts) {
+fn World.gather(self, at: Int, column: Int, asked: [Date], lags: SourceLags, edit facts: Facts) {
+  dates = asked.map(date => if at < 3 { plus(date, -lags[at]) } else { date })
   if at == column { facts.used[at].extend(dates) }
   if at < 3 {
     source = @sources[at]
@@ -230,7 +234,13 @@ fn World.gather(self, at: Int, column: Int, dates: [Date], edit facts: Facts) {
   formula = @formulas[at - 3].formula
   used = Set.of(dates.flat_map(date => formula.dates_used(date))).keys()
   for back in formula.arguments() {
-    @gather(at - back, if @is_nested(at - back) { column } else { at - back }, used, edit facts)
+    @gather(
+      at - back,
+      if @is_nested(at - back) { column } else { at - back },
+      used,
+      lags,
+      edit facts,
+    )
   }
 
   if formula is :monthly(_, _) and dates.map(month_end).max() is some(day) {
@@ -238,9 +248,9 @@ fn World.gather(self, at: Int, column: Int, dates: [Date], edit facts: Facts) {
   }
 }
 
-fn World.facts(self, at: Int, dates: [Date]) -> Facts {
+fn World.facts(self, at: Int, dates: [Date], lags: SourceLags = [0, 0, 0]) -> Facts {
   var facts = Facts { used: List.filled(@last() + 1, Set()) }
-  @gather(at, at, dates, edit facts)
+  @gather(at, at, dates, lags, edit facts)
   facts
 }
 
@@ -269,6 +279,27 @@ fn World.derivation(self, input: Int, today: Date) -> Text {
   text
 }
 
+// The line that suggests lagging one source, or none if there's no such suggestion to make.
+fn World.source_lag(self, input: Int, worst_day: Date, days: [Date]) -> Text? {
+  facts = @facts(input, [plus(worst_day, @horizon)])
+  drawn_on = [0, 1, 2].filter(at => not facts.used[at].is_empty())
+  named = drawn_on.filter(at => @derivation(input, worst_day).contains(": source c{at} "))
+  if named.size != 1 or drawn_on.size == 1 { return none }
+
+  source = named[0]
+  var lags: SourceLags = [0, 0, 0]
+  for day in days {
+    loop {
+      late = @facts(input, [plus(day, @horizon)], lags).waits.filter(wait => wait.day > day)
+      if late.is_empty() { break }
+      if late.all(wait => wait.column != source) { return none }
+      lags[source] += 1
+    }
+  }
+
+  "      Or lag one source: put shift(c{source}, {lags[source]}) in place of c{source}\n"
+}
+
 // What `check` says of an input that leaks, or none if it doesn't.
 fn World.leak(self, input: Int, days: [Date]) -> Text? {
   late_days = days.filter(day => @is_late(input, day, 0))
@@ -286,6 +317,7 @@ fn World.leak(self, input: Int, days: [Date]) -> Text? {
 
   "LEAK  c{input}, on {when}\n{@derivation(input, worst_day)}"
     + "      Smallest extra lag: {lag.with_noun("day", "days")}, as in shift(c{input}, {lag})\n"
+    + (@source_lag(input, worst_day, late_days) else "")
 }
 
 // All that `check` prints. `scope` is the end of its last line.

@@ -22,7 +22,11 @@ pub fn smallest_lags(
   days: [Day],
 ) -> List<Int> {
   route = route_from(steps, source, timing.used_by(steps, needs.map(need => need.input)))
-  forecasts = days.map(today => forecast_on(steps[source], horizon, today))
+  forecasts = days.map(today => Forecast {
+    target: today + horizon,
+    published: last_published(steps[source], today),
+  })
+
   var searches = needs.map(need => Search { lag: need.lag })
   while next_to_try(searches, forecasts) is some(newest) {
     covered = route.covered_by(newest)
@@ -35,9 +39,9 @@ pub fn smallest_lags(
   searches.map(search => search.lag)
 }
 
-fn forecast_on(source: Step, horizon: Size, today: Day) -> Forecast {
+pub fn last_published(source: Step, today: Day) -> Day {
   :through(published) = timing.known_of(source, [], today) else panic("the source can be late")
-  Forecast { target: today + horizon, published }
+  published
 }
 
 // The oldest day that the lagged source reaches in any search, or none if they've all finished.

@@ -3,11 +3,12 @@ import ./calendar { Day }
 import ./definitions { Column, Definitions }
 import ./derivation
 import ./leaks { Leak }
+import ./source_lags { SourceLag }
 
 pub data Report { text: Text, has_leaks: Bool }
 
 // What's found for one input, and the lines that say so.
-data Verdict { leak: Leak?, text: Text }
+data Verdict { leak: Leak?, source_lag: SourceLag?, text: Text }
 
 // Whether a verdict is the true one for an input, and its text gives that input's name and lag.
 spec fn Verdict.is_right(self, file: Definitions, input: Column, days: [Day]) -> Bool {
@@ -15,14 +16,20 @@ spec fn Verdict.is_right(self, file: Definitions, input: Column, days: [Day]) ->
     and (@leak is none) == leaks.is_safe(file.steps, input.step, 0, file.horizon, days)
     and match @leak {
       none => @text == "ok    {input.name}\n"
-      some(leak) => states_leak(@text, input.name, leak.extra_lag)
+      some(leak) => states_leak(@text, input.name, leak.extra_lag, @source_lag)
     }
 }
 
-spec fn states_leak(text: Str, name: Str, lag: Int) -> Bool {
+spec fn states_leak(text: Str, name: Str, lag: Int, source_lag: SourceLag?) -> Bool {
+  last_line = match source_lag {
+    none => ""
+    some(other) => "      Or lag one source: put shift({other.source.name}, {other.lag}) "
+      + "in place of {other.source.name}\n"
+  }
+
   text.starts_with("LEAK  {name}, on ")
     and text.ends_with(
-      "Smallest extra lag: {lag.with_noun("day", "days")}, as in shift({name}, {lag})\n"
+      "Smallest extra lag: {lag.with_noun("day", "days")}, as in shift({name}, {lag})\n{last_line}"
     )
 }
 
@@ -62,6 +69,7 @@ fn judge(file: Definitions, days: [Day]) -> List<Verdict> {
   claim every at, input in file.inputs { result[at].is_right(file, input, days) }
 
   findings = leaks.find(file.steps, file.inputs.map(input => input.step), file.horizon, days)
+  lags = source_lags.find(file, findings, days)
   var verdicts = List<Verdict>()
   for at, input in file.inputs {
     invariant verdicts.size == at
@@ -69,9 +77,10 @@ fn judge(file: Definitions, days: [Day]) -> List<Verdict> {
 
     if findings[at] is some(leak) {
       proof leaks.no_false_alarm(leak, file.steps, input.step, file.horizon, days)
-      verdicts.push(Verdict { leak, text: describe(file, input, leak, days.size) })
+      text = describe(file, input, leak, lags[at], days.size)
+      verdicts.push(Verdict { leak, source_lag: lags[at], text })
     } else {
-      verdicts.push(Verdict { leak: none, text: "ok    {input.name}\n" })
+      verdicts.push(Verdict { leak: none, source_lag: none, text: "ok    {input.name}\n" })
     }
   }
 
@@ -115,9 +124,15 @@ fn days_to_check(file: Definitions, only_day: Day?) -> List<Day> {
   if only_day is some(day) { [day] } else { file.schedule.days() }
 }
 
-fn describe(file: Definitions, input: Column, leak: Leak, day_count: Size) -> Text {
+fn describe(
+  file: Definitions,
+  input: Column,
+  leak: Leak,
+  source_lag: SourceLag?,
+  day_count: Size,
+) -> Text {
   proved require input.is_within(file.steps)
-  claim states_leak(result, input.name, leak.extra_lag)
+  claim states_leak(result, input.name, leak.extra_lag, source_lag)
 
   extra = leak.extra_lag.with_noun("day", "days")
   days = if day_count == 1 {
@@ -128,7 +143,9 @@ fn describe(file: Definitions, input: Column, leak: Leak, day_count: Size) -> Te
 
   var text = "LEAK  {input.name}, on {days}\n"
   for line in derivation.explain(file, input, leak.worst_day) { text.add("      {line}\n") }
-  text + "      Smallest extra lag: {extra}, as in shift({input.name}, {leak.extra_lag})\n"
+  text.add("      Smallest extra lag: {extra}, as in shift({input.name}, {leak.extra_lag})\n")
+  SourceLag { source, lag } = source_lag else return text
+  text + "      Or lag one source: put shift({source.name}, {lag}) in place of {source.name}\n"
 }
 
 fn share(part: Size, whole: Size) -> Text {
