@@ -3,7 +3,8 @@
 import ./calendar { Day }
 import ./timing { Known, Step, StepId }
 
-pub data Suspect { input: StepId, source: StepId }
+// A source that makes an input late, and has to be lagged by at least `lag` days.
+pub data Suspect { input: StepId, source: StepId, lag: Int = 0 }
 
 // Whether each input would be in time for all of the forecasts, if it weren't for its source.
 pub fn are_sole_causes(
@@ -14,13 +15,23 @@ pub fn are_sole_causes(
 ) -> List<Bool> {
   is_used = timing.used_by(steps, suspects.map(suspect => suspect.input))
   var is_sole = List.filled(suspects.size, true)
-  for today in days {
-    if not is_sole.has(true) { break }
+  var done = 0
+  while done < days.size {
+    today = days[done]
     blame = blame_on(steps, is_used, today)
+    var last_served = Int.max_value()
     for at, suspect in suspects {
-      known = blame.known_without(suspect.input, suspect.source)
-      if known is :through(newest) and newest < today + horizon { is_sole[at] = false }
+      if not is_sole[at] { continue }
+      :through(newest) = blame.known_without(suspect.input, suspect.source) else continue
+      if newest - horizon < today {
+        is_sole[at] = false
+      } else {
+        last_served = min(last_served, newest - horizon)
+      }
     }
+
+    // What's known today may already be enough for the next forecasts.
+    while done < days.size and today <= days[done] <= last_served { done += 1 }
   }
 
   is_sole
@@ -50,10 +61,13 @@ fn blame_on(steps: [Step], is_used: [Bool], today: Day) -> Blame {
 }
 
 fn Blame.work_out(edit self, id: StepId, step: Step, today: Day) {
+  known = timing.known_of(step, @known, today)
   (slowest, without_slowest) = match step {
     :constant | :source(_) => (id, Known.every_day)
-    :window(of, _) | :months_ago(of, _) | :whole(of, _) | :to_date(of, _) =>
-      (@slowest[of], timing.known_of(step, @without_slowest, today))
+    :window(of, _) | :months_ago(of, _) | :whole(of, _) | :to_date(of, _) => {
+      is_same = @without_slowest[of] == @known[of]
+      (@slowest[of], if is_same { known } else { timing.known_of(step, @without_slowest, today) })
+    }
     :combine(left, right) => {
       source = @slowest[if is_behind(@known[left], @known[right]) { left } else { right }]
       (a, b) = (@known_without(left, source), @known_without(right, source))
@@ -61,7 +75,7 @@ fn Blame.work_out(edit self, id: StepId, step: Step, today: Day) {
     }
   }
 
-  @known[id] = timing.known_of(step, @known, today)
+  @known[id] = known
   @slowest[id] = slowest
   @without_slowest[id] = without_slowest
 }

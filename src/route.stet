@@ -1,121 +1,118 @@
-// Works out how far a source has to be lagged for inputs to read only its published figures. That
-// can differ from an input's own lag, since weeks and months on the way round the days off.
+// Works out how far a source has to be lagged for an input to read only its published figures. That
+// can differ from the input's own lag, since weeks and months on the way round the days off.
+import ./blame { Suspect }
 import ./calendar { Day }
 import ./timing { Step, StepId }
 
-// An input, and a lag of the source that it needs at the least.
-pub data Need { input: StepId, lag: Int }
+// Raises each suspect's lag until it's enough for all of the forecast days. They're searched
+// together, so that a step that they share is only worked out once for each day of a source.
+pub fn smallest_lags(steps: [Step], suspects: [Suspect], horizon: Size, days: [Day]) -> List<Int> {
+  var routes = Routes {}, searches = List<Search>()
+  for suspect in suspects {
+    place = routes.add_route(steps, suspect.source, suspect.input)
+    var search = Search { source: steps[suspect.source], place, lag: suspect.lag }
+    search.aim(days)
+    searches.push(search)
+  }
 
-// The search for one input's lag, which is enough for the first `done` forecasts.
-data Search { lag: Int, done: Size = 0 }
-
-// The day that a forecast is for, and the newest day of the source that's published when it's made.
-data Forecast { target: Day, published: Day }
-
-// Raises each lag until it's enough for all of the forecast days. The inputs are searched together,
-// so that a step that they share is only worked out once for each day of the source.
-pub fn smallest_lags(
-  steps: [Step],
-  source: StepId,
-  needs: [Need],
-  horizon: Size,
-  days: [Day],
-) -> List<Int> {
-  route = route_from(steps, source, timing.used_by(steps, needs.map(need => need.input)))
-  forecasts = days.map(today => Forecast {
-    target: today + horizon,
-    published: last_published(steps[source], today),
-  })
-
-  var searches = needs.map(need => Search { lag: need.lag })
-  while next_to_try(searches, forecasts) is some(newest) {
-    covered = route.covered_by(newest)
-    for at, need in needs {
-      place = route.places[need.input] else panic("each input draws on the source")
-      searches[at].advance(forecasts, newest, covered[place])
+  while next_to_try(searches) is some(newest) {
+    covered = routes.covered_by(newest)
+    for edit search in searches {
+      if search.newest == newest { search.advance(covered[search.place] - horizon, days) }
     }
   }
 
   searches.map(search => search.lag)
 }
 
+// The newest day of a source that's been published by `today`.
 pub fn last_published(source: Step, today: Day) -> Day {
-  :through(published) = timing.known_of(source, [], today) else panic("the source can be late")
-  published
+  :source(:periodic(period, delay, released)) =
+    source else panic("only these sources are ever late")
+  timing.latest_end(period, released.last_through(today) - delay)
 }
 
-// The oldest day that the lagged source reaches in any search, or none if they've all finished.
-fn next_to_try(searches: [Search], forecasts: [Forecast]) -> Day? {
+type Search {
+  source: Step,
+  place: StepId,  // The input's step among the routes.
+  lag: Int,
+  done: Size = 0,       // How many of the forecast days that lag is known to be enough for.
+  newest: Day? = none,  // The newest day that the lagged source has on the next one, if any.
+}
+
+fn Search.aim(edit self, days: [Day]) {
+  @newest = if days.get(@done) is some(today) {
+    last_published(@source, today) + @lag
+  } else {
+    none
+  }
+}
+
+// The source's days up to `@newest` are enough for the forecasts up to `last_served`, and no more.
+fn Search.advance(edit self, last_served: Day, days: [Day]) {
+  today = days[@done]
+  if today > last_served { @lag += 1 }
+  while @done < days.size and today <= days[@done] <= last_served { @done += 1 }
+  @aim(days)
+}
+
+// Taking the oldest day first keeps the searches in step.
+fn next_to_try(searches: [Search]) -> Day? {
   var oldest: Day? = none
   for search in searches {
-    forecast = forecasts.get(search.done) else continue
-    newest = forecast.published + search.lag
+    newest = search.newest else continue
     oldest = min(oldest else newest, newest)
   }
 
   oldest
 }
 
-// Goes as far as it can, given that the source's days up to `newest` cover the input's days up to
-// `covered` and no further.
-fn Search.advance(edit self, forecasts: [Forecast], newest: Day, covered: Day) {
-  while forecasts.get(@done) is some(forecast) {
-    if forecast.target > covered {
-      @lag = max(@lag, newest + 1 - forecast.published)
-      return
-    }
+// The steps that lead from sources to inputs. It makes no difference here which source a route
+// starts from, and arithmetic with other sources is left out. So a thousand sources that are added
+// up all share one route from their sum on.
+type Routes { steps: List<Step> = [], ids: Map<Step, StepId> = Map() }
 
-    if forecast.published + @lag < newest { return }
-    @done += 1
-  }
-}
+// Stands for the source that a route starts from.
+const start: Step = :constant
 
-// The steps that lead from one source to some inputs. Arithmetic with other sources is left out, so
-// a source's route through a sum of a thousand of them is short.
-type Route {
-  steps: List<Step> = [],
-  places: List<StepId?> = [],  // For each of the file's steps, the one here that stands for it.
-}
-
-fn route_from(steps: [Step], source: StepId, is_used: [Bool]) -> Route {
-  var route = Route {}
-  for id, step in steps {
-    place = if id == source {
-      route.add(step)
-    } else if is_used[id] {
-      route.follow(step)
-    } else {
-      none
-    }
-
-    route.places.push(place)
+// Returns the step that stands for the input.
+fn Routes.add_route(edit self, steps: [Step], source: StepId, input: StepId) -> StepId {
+  is_used = timing.used_by(steps, [input])
+  var places = List<StepId?>.filled(input + 1, none)
+  for id in 0..input + 1 {
+    if not is_used[id] { continue }
+    step = if id == source { start } else { moved(steps[id], places) else continue }
+    places[id] = @add(step)
   }
 
-  route
+  places[input] else panic("the input draws on the source")
 }
 
-// Returns none if the source doesn't go into this step.
-fn Route.follow(edit self, step: Step) -> StepId? {
+// A step with its ingredients' places among the routes, or none if the source doesn't go into it.
+fn moved(step: Step, places: [StepId?]) -> Step? {
   match step {
     :constant | :source(_) => none
-    :window(of, offsets) => @add(:window(try @places[of], offsets))
-    :months_ago(of, months) => @add(:months_ago(try @places[of], months))
-    :whole(of, period) => @add(:whole(try @places[of], period))
-    :to_date(of, period) => @add(:to_date(try @places[of], period))
-    :combine(left, right) => match (@places[left], @places[right]) {
-      (some(a), some(b)) => @add(:combine(a, b))
-      (none, other) | (other, none) => other
+    :window(of, offsets) => :window(try places[of], offsets)
+    :months_ago(of, months) => :months_ago(try places[of], months)
+    :whole(of, period) => :whole(try places[of], period)
+    :to_date(of, period) => :to_date(try places[of], period)
+    :combine(left, right) => {
+      either = try (places[left] else places[right])
+      :combine(either, places[right] else either)
     }
   }
 }
 
-fn Route.add(edit self, step: Step) -> StepId {
+fn Routes.add(edit self, step: Step) -> StepId {
+  if step is :combine(left, right) and left == right { return left }
+  if @ids.get(step) is some(id) { return id }
+  @ids[step] = @steps.size
   @steps.push(step)
   @steps.size - 1
 }
 
 // For each step, the last day whose value reads no day of the source after `newest`.
-fn Route.covered_by(self, newest: Day) -> List<Day> {
+fn Routes.covered_by(self, newest: Day) -> List<Day> {
   var covered = List<Day>()
   covered.reserve(@steps.size)
   for step in @steps {

@@ -6,8 +6,8 @@ fn lags(formulas: [Str], dates: [Str]) -> List<Int> {
   var text = "forecast 0 days ahead\nsource sales delay 4 days\nsource plan known in advance\n"
   for at, formula in formulas { text.add("c{at} = {formula}\ninput c{at}\n") }
   file = definitions.read(text)
-  needs = file.inputs.map(input => Need { input: input.step, lag: 0 })
-  smallest_lags(file.steps, 0, needs, 0, dates.map(date => on(date)))
+  suspects = file.inputs.map(input => Suspect { input: input.step, source: 0 })
+  smallest_lags(file.steps, suspects, 0, dates.map(date => on(date)))
 }
 
 test "each input's newest use of the source decides its lag" {

@@ -3,35 +3,34 @@ import ./blame { Suspect }
 import ./calendar { Day }
 import ./definitions { Column, Definitions }
 import ./leaks { Leak }
-import ./route { Need }
-import ./timing { StepId }
+import ./route
+import ./timing
 
 pub data SourceLag { source: Column, lag: Int }
-
-// An input whose derivation names one of its several sources, and the lag that this needs on the
-// derivation's day. `at` is its position among the file's inputs.
-data Candidate { at: Int, input: StepId, source: StepId, lag: Int }
 
 // For each input, the smallest lag of its one late source that removes its leak on all of the
 // forecast days, or none if there's no such lag to suggest.
 pub fn find(file: Definitions, findings: [Leak?], days: [Day]) -> List<SourceLag?> {
-  candidates = mendable(file, candidates_in(file, findings), days)
+  // A derivation is for one day. Other days can have other causes, or need a longer lag.
+  candidates = with_no_other_cause(file, candidates_in(file, findings), days)
+  suspects = candidates.map(candidate => candidate.suspect)
+  lags = route.smallest_lags(file.steps, suspects, file.horizon, days)
+
   var found = List<SourceLag?>.filled(file.inputs.size, none)
-  for source in file.sources() {
-    group = candidates.filter(candidate => candidate.source == source.step)
-    if group.is_empty() { continue }
-    needs = group.map(candidate => Need { input: candidate.input, lag: candidate.lag })
-    lags = route.smallest_lags(file.steps, source.step, needs, file.horizon, days)
-    for at, candidate in group { found[candidate.at] = SourceLag { source, lag: lags[at] } }
+  for done, candidate in candidates {
+    found[candidate.at] = SourceLag { source: candidate.source, lag: lags[done] }
   }
 
   found
 }
 
+// An input whose derivation names just one of its several sources. `at` is its position among the
+// file's inputs.
+data Candidate { at: Int, source: Column, suspect: Suspect }
+
 fn candidates_in(file: Definitions, findings: [Leak?]) -> List<Candidate> {
   sources = file.sources()
   var candidates = List<Candidate>()
-  if sources.size < 2 { return candidates }
   for at, finding in findings {
     leak = finding else continue
     candidates.push(candidate_for(file, sources, at, leak.worst_day) else continue)
@@ -41,27 +40,23 @@ fn candidates_in(file: Definitions, findings: [Leak?]) -> List<Candidate> {
 }
 
 fn candidate_for(file: Definitions, sources: [Column], at: Int, today: Day) -> Candidate? {
-  trace = file.trace(file.inputs[at], today)
-  drawn_on = sources.filter_map(
-    source => if source.step <= trace.id and trace.newest(source.step) is not none {
-      some(source.step)
-    } else {
-      none
-    }
-  )
-  late = drawn_on.filter(source => trace.waits_for(source) is some(day) and day > today)
-  [only] = late else return none
-  if drawn_on.size == 1 { return none }
+  input = file.inputs[at]
+  is_used = timing.used_by(file.steps, [input.step])
+  drawn_on = sources.filter(source => is_used[source.step])
+  if drawn_on.all(source => source.step == drawn_on[0].step) { return none }
 
-  newest = trace.newest(only) else panic("it's drawn on")
-  lag = newest - route.last_published(file.steps[only], today)
-  Candidate { at, input: trace.id, source: only, lag }
+  trace = file.trace(input, today)
+  late = drawn_on.filter(source => trace.waits_for(source.step) is some(day) and day > today)
+  source = try late.first()
+  if late.any(other => other.step != source.step) { return none }
+
+  newest = trace.newest(source.step) else panic("a late source is drawn on")
+  lag = newest - route.last_published(file.steps[source.step], today)
+  Candidate { at, source, suspect: Suspect { input: input.step, source: source.step, lag } }
 }
 
-// A derivation is for one day, so it may not show all that makes its input late.
-fn mendable(file: Definitions, candidates: [Candidate], days: [Day]) -> List<Candidate> {
-  suspects =
-    candidates.map(candidate => Suspect { input: candidate.input, source: candidate.source })
+fn with_no_other_cause(file: Definitions, candidates: [Candidate], days: [Day]) -> List<Candidate> {
+  suspects = candidates.map(candidate => candidate.suspect)
   is_sole = blame.are_sole_causes(file.steps, suspects, file.horizon, days)
   var kept = List<Candidate>()
   for at, candidate in candidates {
