@@ -86,7 +86,30 @@ pub spec fn end_of_period(period: Period, day: Int) -> Int {
   }
 }
 
+// The first day of each month in the cycle that begins with 1970, and of the month after it. A
+// check asks for these hundreds of millions of times.
+type Cycle { starts: List<Day> }
+  claim @starts.size == cycle_months + 1
+  claim every at, start in @starts { start == start_of(1970 * 12 + at) }
+
+const cycle: Cycle = Cycle.new()
+
+fn Cycle.new() -> Cycle {
+  var starts = List<Day>()
+  for at in 0..cycle_months + 1 { starts.push(first_day_by_formula(1970 * 12 + at)) }
+  Cycle { starts }
+}
+
 pub fn first_day(month: Month) -> Day {
+  claim result == start_of(month)
+
+  cycles = (month - 1970 * 12).floor_div(cycle_months)
+  at = (month - 1970 * 12).floor_mod(cycle_months)
+  proof months_repeat(1970 * 12 + at, cycles)
+  cycles * cycle_days + cycle.starts[at]
+}
+
+fn first_day_by_formula(month: Month) -> Day {
   claim result == start_of(month)
 
   proof formula_is_right(month)
@@ -108,12 +131,15 @@ pub fn month_of(day: Day) -> Month {
   claim result == month_with(day)
 
   // Months of average length give a guess that's at most one out.
-  var month = 1970 * 12 + (day * cycle_months).floor_div(cycle_days)
-  while day > last_day(month) { month += 1 }
-  while day < first_day(month) { month -= 1 }
+  twin = day.floor_mod(cycle_days)
+  var at = twin * cycle_months / cycle_days
+  while twin >= cycle.starts[at + 1] { at += 1 }
+  while twin < cycle.starts[at] { at -= 1 }
 
-  proof compare_with_month(day, month)
-  month
+  cycles = day.floor_div(cycle_days)
+  proof compare_with_month(twin, 1970 * 12 + at)
+  proof days_repeat(twin, cycles)
+  1970 * 12 + cycles * cycle_months + at
 }
 
 pub fn add_months(day: Day, months: Int) -> Day {
