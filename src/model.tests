@@ -530,3 +530,51 @@ test "a mix of weeks, months and releases matches the model, on whole schedules"
   days = schedule_of(day => schedule.has(day))
   expect_same_schedule(world, [3, 6, 7], schedule.written(), days)
 }
+
+// Divides a shifted formula by c2 from 40 days before, which is likely to be in time.
+fn World.with_one_late_source(self, formula: Formula, days: Offset) -> World {
+  formulas = [formula, :shift(1, days), :shift(3, 40), :ratio(2, 1)]
+  World { ..self, formulas: formulas.map(next => Derived { formula: next }) }
+}
+
+test "a source's lag matches the model, on a whole schedule" (
+  world: World,
+  formula: Formula,
+  shift: Offset,
+  nth: Nth,
+) {
+  set_time_limit(120s)
+  days = schedule_of(day => day == day.with_day(nth))
+  expect_same_schedule(
+    world.with_one_late_source(formula, shift),
+    [6],
+    "on day {nth} of each month",
+    days,
+  )
+}
+
+test "pasting in a source's shift mends a leak, and a shorter one doesn't" (
+  world: World,
+  nth: Nth,
+  weekday: Weekday,
+) {
+  set_time_limit(120s)
+  schedule = each(Schedule.day_of_month(nth), :weekdays(weekday, []))
+  text = world.text(schedule.written())
+    + "source plan known in advance\nx = c{world.last()} * plan\ninput x"
+  report = verdicts.check(definitions.read(text), none).text
+  arguments = (report.cut_text("put shift(").1 else return).cut(')').0
+  (source, some(number)) = arguments.cut_text(", ") else panic("a shift has two arguments")
+  lag = number.to_int() else panic("a lag is a number")
+  expect not leaks_after_pasting(text, source, lag)
+  expect leaks_after_pasting(text, source, lag - 1)
+}
+
+fn leaks_after_pasting(text: Str, source: Str, lag: Int) -> Bool {
+  lines = text.lines().map(line => {
+    (name, some(formula)) = line.cut('=') else return "{line}"
+    "{name}={formula.replace(source, "shift({source}, {lag})")}"
+  })
+
+  verdicts.check(definitions.read(lines.join("\n")), none).has_leaks
+}

@@ -56,3 +56,37 @@ code=0
 grep -qxF '100 leaks in 300 inputs.' out
 "$PROGRAM" dates weeks --on 2027-03-01 > out
 grep -qxF 'c0: available on 2027-05-01, 61 days too late' out
+
+# 1,000 stores, each with its own late source, that all divide by the same year of monthly totals.
+awk 'BEGIN {
+  print "forecast 7 days ahead"
+  for (i = 0; i < 1000; i++) { printf "source s%d delay %d days\n", i, i % 5 + 1; sum = sum " + s" i }
+  print "total = 0" sum
+  for (i = 2; i < 14; i++) year = year " + shift_months(monthly_total(total), " i ")"
+  print "year = 0" year
+  for (i = 0; i < 1000; i++) printf "c%d = shift(s%d, 7) / year\ninput c%d\n", i, i, i
+}' > stores
+code=0
+"$PROGRAM" check stores > out || code=$?
+[ "$code" = 1 ]
+[ "$(grep -c 'Or lag one source' out)" = 1000 ]
+grep -qxF '      Or lag one source: put shift(s999, 5) in place of s999' out
+
+# 1,000 monthly totals of one source, whose other source is only just in time on every day.
+awk 'BEGIN {
+  print "forecast 0 days ahead\nsource sales delay 20 days\nsource price delay 1 day"
+  for (i = 0; i < 1000; i++)
+    printf "c%d = shift_months(monthly_total(shift(sales, %d)), 1) * shift(price, 1)\ninput c%d\n", i, i % 10, i
+}' > totals
+code=0
+"$PROGRAM" check totals > out || code=$?
+[ "$code" = 1 ]
+[ "$(grep -c 'Or lag one source' out)" = 1000 ]
+[ "$(grep -cF 'put shift(sales, 10) in place of sales' out)" = 100 ]
+
+# The 2^2000 ways down to a source again, now with a second source.
+{ cat deep; printf 'source plan known in advance\nx = c2000 * plan\ninput x\n'; } > deeper
+code=0
+"$PROGRAM" check deeper > out || code=$?
+[ "$code" = 1 ]
+grep -qF 'put shift(c0, 2000) in place of c0' out
