@@ -1,10 +1,34 @@
 // Finds out whether one source is all that ever makes an input late. If it isn't, then no lag of
 // that source can remove the leak.
+part proofs/blame
+
 import ./calendar { Day }
-import ./timing { Known, Step, StepId }
+import ./ingredients { is_released, last_read }
+import ./timing { Known, Step, StepId, are_sound, has_ingredients, includes, is_made_from }
 
 // A source that makes an input late, and has to be lagged by at least `lag` days.
 pub data Suspect { input: StepId, source: StepId, lag: Int = 0 }
+
+pub spec fn Suspect.is_within(self, steps: [Step]) -> Bool {
+  0 <= @input < steps.size and 0 <= @source < steps.size and steps[@source] is :source(_)
+}
+
+// Whether a step's value for `day` would exist on `today` if `source` were known in advance.
+pub spec fn exists_without(steps: [Step], source: Int, id: Int, day: Int, today: Int) -> Bool {
+  decreases max(id, 0)
+
+  if not 0 <= id < steps.size { return false }
+  id == source
+    or (is_released(steps[id], day, today) and every of in 0..id {
+      if is_made_from(steps[id], of) {
+        exists_without(steps, source, of, last_read(steps[id], day), today)
+      }
+    })
+}
+
+pub spec fn Suspect.is_sole_cause(self, steps: [Step], horizon: Int, today: Int) -> Bool {
+  exists_without(steps, @source, @input, today + horizon, today)
+}
 
 // Whether each input would be in time for all of the forecasts, if it weren't for its source.
 pub fn are_sole_causes(
@@ -13,15 +37,31 @@ pub fn are_sole_causes(
   horizon: Size,
   days: [Day],
 ) -> List<Bool> {
+  proved require are_sound(steps) and every suspect in suspects { suspect.is_within(steps) }
+  claim result.size == suspects.size
+  claim every at, suspect in suspects {
+    result[at] == every today in days { suspect.is_sole_cause(steps, horizon, today) }
+  }
+
   is_used = timing.used_by(steps, suspects.map(suspect => suspect.input))
   var is_sole = List.filled(suspects.size, true)
   var done = 0
   while done < days.size {
+    invariant 0 <= done <= days.size and holds_so_far(is_sole, steps, suspects, horizon, days, done)
+
     today = days[done]
     blame = blame_on(steps, is_used, today)
     var last_served = Int.max_value()
     for at, suspect in suspects {
+      invariant holds_so_far(is_sole, steps, suspects, horizon, days, done)
+      invariant every other in 0..at {
+        every later in today..=last_served {
+          if is_sole[other] { suspects[other].is_sole_cause(steps, horizon, later) }
+        }
+      }
+
       if not is_sole[at] { continue }
+      proof blame_decides(blame, steps, is_used, suspect, horizon, today)
       :through(newest) = blame.known_without(suspect.input, suspect.source) else continue
       if newest - horizon < today {
         is_sole[at] = false
@@ -31,7 +71,12 @@ pub fn are_sole_causes(
     }
 
     // What's known today may already be enough for the next forecasts.
-    while done < days.size and today <= days[done] <= last_served { done += 1 }
+    while done < days.size and today <= days[done] <= last_served {
+      invariant 0 <= done <= days.size
+        and holds_so_far(is_sole, steps, suspects, horizon, days, done)
+
+      done += 1
+    }
   }
 
   is_sole
@@ -47,6 +92,9 @@ fn Blame.known_without(self, id: StepId, source: StepId) -> Known {
 
 // Only the steps that are used get an answer.
 fn blame_on(steps: [Step], is_used: [Bool], today: Day) -> Blame {
+  proved require are_sound(steps) and is_used.size == steps.size
+  claim result.is_done_before(steps.size, steps, is_used, today)
+
   var blame = Blame {
     known: List.filled(steps.size, :every_day),
     slowest: List.filled(steps.size, 0),
@@ -54,6 +102,8 @@ fn blame_on(steps: [Step], is_used: [Bool], today: Day) -> Blame {
   }
 
   for id, step in steps {
+    invariant blame.is_done_before(id, steps, is_used, today)
+
     if is_used[id] { blame.work_out(id, step, today) }
   }
 
@@ -61,6 +111,9 @@ fn blame_on(steps: [Step], is_used: [Bool], today: Day) -> Blame {
 }
 
 fn Blame.work_out(edit self, id: StepId, step: Step, today: Day) {
+  proved require @has(id) and is_made_before(step, id)
+  claim @is_worked_out(id, step, today) and @keeps(old self, id)
+
   known = timing.known_of(step, @known, today)
   (slowest, without_slowest) = match step {
     :constant | :source(_) => (id, Known.every_day)

@@ -1,24 +1,101 @@
 // Works out how far a source has to be lagged for an input to read only its published figures. That
 // can differ from the input's own lag, since weeks and months on the way round the days off.
+part proofs/route
+
 import ./blame { Suspect }
 import ./calendar { Day }
-import ./timing { Step, StepId }
+import ./ingredients { last_read }
+import ./timing { Step, StepId, are_sound, depends_on, exists, has_ingredients, is_made_from }
+
+// The newest day of `source` that a step's value for `day` reads, if it reads any.
+pub spec fn newest_read(steps: [Step], source: Int, id: Int, day: Int) -> Int {
+  decreases max(id, 0)
+
+  if id == source or not 0 <= id < steps.size { return day }
+  match steps[id] {
+    :window(of, _) | :months_ago(of, _) | :whole(of, _) | :to_date(of, _) if 0 <= of < id =>
+      newest_read(steps, source, of, last_read(steps[id], day))
+    :combine(left, right) if 0 <= left < id and 0 <= right < id => {
+      if not depends_on(steps, left, source) { return newest_read(steps, source, right, day) }
+      if not depends_on(steps, right, source) { return newest_read(steps, source, left, day) }
+      max(newest_read(steps, source, left, day), newest_read(steps, source, right, day))
+    }
+    else => day
+  }
+}
+
+// Whether the forecast that's made on `today` reads only published figures of the lagged source.
+pub spec fn is_enough(steps: [Step], suspect: Suspect, lag: Int, horizon: Int, today: Int) -> Bool {
+  newest = newest_read(steps, suspect.source, suspect.input, today + horizon)
+  exists(steps, suspect.source, newest - lag, today)
+}
+
+pub spec fn is_smallest(
+  steps: [Step],
+  suspect: Suspect,
+  lag: Int,
+  horizon: Int,
+  days: [Day],
+) -> Bool {
+  is_called_for(steps, suspect, lag, horizon, days)
+    and every today in days { is_enough(steps, suspect, lag, horizon, today) }
+}
 
 // Raises each suspect's lag until it's enough for all of the forecast days. They're searched
 // together, so that a step that they share is only worked out once for each day of a source.
 pub fn smallest_lags(steps: [Step], suspects: [Suspect], horizon: Size, days: [Day]) -> List<Int> {
+  proved require are_sound(steps)
+  proved require every suspect in suspects { depends_on(steps, suspect.input, suspect.source) }
+  claim result.size == suspects.size
+  claim every at, suspect in suspects { is_smallest(steps, suspect, result[at], horizon, days) }
+
   var routes = Routes {}, searches = List<Search>()
-  for suspect in suspects {
-    place = routes.add_route(steps, suspect.source, suspect.input)
+  for at, suspect in suspects {
+    invariant searches.size == at
+    invariant every done in 0..at {
+      stands_for(routes.steps, searches[done].place, steps, suspects[done])
+    }
+
+    invariant every done in 0..at {
+      searches[done].is_on_track(steps, suspects[done], horizon, days)
+    }
+
+    spec before = routes.steps
+    place = routes.add_route(steps, suspect)
+    prove every done in 0..at {
+      stands_for(routes.steps, searches[done].place, steps, suspects[done])
+    } by {
+      route_lasts(before, routes.steps, searches[done].place, steps, suspects[done])
+    }
+
     var search = Search { source: steps[suspect.source], place, lag: suspect.lag }
     search.aim(days)
     searches.push(search)
   }
 
   while next_to_try(searches) is some(newest) {
+    invariant are_on_track(searches, routes.steps, steps, suspects, horizon, days)
+
     covered = routes.covered_by(newest)
-    for edit search in searches {
-      if search.newest == newest { search.advance(covered[search.place] - horizon, days) }
+    for at in 0..searches.size {
+      invariant are_on_track(searches, routes.steps, steps, suspects, horizon, days)
+
+      edit search = searches[at]
+      if search.newest != newest { continue }
+      last_served = covered[search.place] - horizon
+      spec before = search
+      search.advance(last_served, days)
+      proof stays_on_track(
+        before,
+        search,
+        newest,
+        last_served,
+        routes.steps,
+        steps,
+        suspects[at],
+        horizon,
+        days,
+      )
     }
   }
 
@@ -27,6 +104,10 @@ pub fn smallest_lags(steps: [Step], suspects: [Suspect], horizon: Size, days: [D
 
 // The newest day of a source that's been published by `today`.
 pub fn last_published(source: Step, today: Day) -> Day {
+  claim source is :source(publication)
+    and timing.is_published(publication, result, today)
+    and not timing.is_published(publication, result + 1, today)
+
   :source(:periodic(period, delay, released)) =
     source else panic("only these sources are ever late")
   timing.latest_end(period, released.last_through(today) - delay)
@@ -41,6 +122,8 @@ type Search {
 }
 
 fn Search.aim(edit self, days: [Day]) {
+  claim @is_aimed(days)
+
   @newest = if days.get(@done) is some(today) {
     last_published(@source, today) + @lag
   } else {
@@ -50,6 +133,8 @@ fn Search.aim(edit self, days: [Day]) {
 
 // The source's days up to `@newest` are enough for the forecasts up to `last_served`, and no more.
 fn Search.advance(edit self, last_served: Day, days: [Day]) {
+  claim @has_advanced(old self, last_served, days)
+
   today = days[@done]
   if today > last_served { @lag += 1 }
   while @done < days.size and today <= days[@done] <= last_served { @done += 1 }
@@ -58,6 +143,10 @@ fn Search.advance(edit self, last_served: Day, days: [Day]) {
 
 // Taking the oldest day first keeps the searches in step.
 fn next_to_try(searches: [Search]) -> Day? {
+  claim if result is none {
+    every search in searches { search.newest is none }
+  }
+
   var oldest: Day? = none
   for search in searches {
     newest = search.newest else continue
@@ -71,21 +160,39 @@ fn next_to_try(searches: [Search]) -> Day? {
 // starts from, and arithmetic with other sources is left out. So a thousand sources that are added
 // up all share one route from their sum on.
 type Routes { steps: List<Step> = [], ids: Map<Step, StepId> = Map() }
+  claim are_sound(@steps)
+  claim every step, id in @ids { @steps.get(id) == step }
 
 // Stands for the source that a route starts from.
 const start: Step = :constant
 
 // Returns the step that stands for the input.
-fn Routes.add_route(edit self, steps: [Step], source: StepId, input: StepId) -> StepId {
+fn Routes.add_route(edit self, steps: [Step], suspect: Suspect) -> StepId {
+  proved require are_sound(steps)
+  claim (old @steps).is_prefix_of(@steps) and stands_for(@steps, result, steps, suspect)
+
+  Suspect { input, source, .. } = suspect
   is_used = timing.used_by(steps, [input])
   var places = List<StepId?>.filled(input + 1, none)
   for id in 0..input + 1 {
+    invariant (old @steps).is_prefix_of(@steps) and places.size == input + 1
+    invariant every later in id..places.size { places[later] is none }
+    invariant are_placed(places, @steps, steps, is_used, source, id)
+
     if not is_used[id] { continue }
     step = if id == source { start } else { moved(steps[id], places) else continue }
     places[id] = @add(step)
   }
 
-  places[input] else panic("the input draws on the source")
+  place = places[input] else panic("the input draws on the source")
+  prove every day: i128 {
+    reach(@steps, place, day) == newest_read(steps, source, input, day)
+  } by {
+    places_are_right(places, @steps, steps, is_used, source, input, day)
+  }
+
+  proof places_are_right(places, @steps, steps, is_used, source, input, 0)
+  place
 }
 
 // A step with its ingredients' places among the routes, or none if the source doesn't go into it.
@@ -104,6 +211,9 @@ fn moved(step: Step, places: [StepId?]) -> Step? {
 }
 
 fn Routes.add(edit self, step: Step) -> StepId {
+  proved require blame.is_made_before(step, @steps.size)
+  claim (old @steps).is_prefix_of(@steps) and is_at(@steps, result, step)
+
   if step is :combine(left, right) and left == right { return left }
   if @ids.get(step) is some(id) { return id }
   @ids[step] = @steps.size
@@ -113,9 +223,15 @@ fn Routes.add(edit self, step: Step) -> StepId {
 
 // For each step, the last day whose value reads no day of the source after `newest`.
 fn Routes.covered_by(self, newest: Day) -> List<Day> {
+  claim result.size == @steps.size
+  claim every id in 0..@steps.size { is_edge(@steps, id, result[id], newest) }
+
   var covered = List<Day>()
   covered.reserve(@steps.size)
-  for step in @steps {
+  for id, step in @steps {
+    invariant covered.size == id
+      and every done in 0..id { is_edge(@steps, done, covered[done], newest) }
+
     last = match step {
       :constant | :source(_) => newest
       :window(of, offsets) => covered[of] - offsets.last
@@ -125,6 +241,8 @@ fn Routes.covered_by(self, newest: Day) -> List<Day> {
       :combine(left, right) => min(covered[left], covered[right])
     }
 
+    proof ingredients_decide(@steps, id, covered, last, newest)
+    proof ingredients_decide(@steps, id, covered, last + 1, newest)
     covered.push(last)
   }
 

@@ -1,23 +1,149 @@
 // Finds the leaks that can be removed by lagging just one of an input's sources.
-import ./blame { Suspect }
+part proofs/source_lags
+
+import ./blame { Suspect, exists_without }
 import ./calendar { Day }
 import ./definitions { Column, Definitions }
+import ./ingredients { Trace, draws_on, first_read, is_released, last_read }
 import ./leaks { Leak }
 import ./route
-import ./timing
+import ./timing { Step, StepId, are_sound, depends_on, exists, is_made_from }
 
 pub data SourceLag { source: Column, lag: Int }
+
+// Whether a step's value for `day` exists on `today`, once `shift(source, lag)` has been put in
+// place of every use of `source`.
+spec fn exists_if_lagged(
+  steps: [Step],
+  source: Int,
+  lag: Int,
+  id: Int,
+  day: Int,
+  today: Int,
+) -> Bool {
+  decreases max(id, 0)
+
+  if not 0 <= id < steps.size { return false }
+  if id == source { return exists(steps, source, day - lag, today) }
+  is_released(steps[id], day, today) and every of in 0..id {
+    every used in first_read(steps[id], day)..=last_read(steps[id], day) {
+      if is_made_from(steps[id], of) { exists_if_lagged(steps, source, lag, of, used, today) }
+    }
+  }
+}
+
+spec fn mends(file: Definitions, input: Int, source: Int, lag: Int, days: [Day]) -> Bool {
+  every today in days {
+    exists_if_lagged(file.steps, source, lag, input, today + file.horizon, today)
+  }
+}
+
+spec fn is_source(file: Definitions, id: Int) -> Bool { file.steps.get(id) is some(:source(_)) }
+
+// Whether this is a source that an input's derivation for `today` names.
+spec fn is_named(file: Definitions, input: Int, source: Int, today: Int) -> Bool {
+  is_source(file, source) and any used: Day {
+    draws_on(file.steps, input, today + file.horizon, source, used)
+      and not exists(file.steps, source, used, today)
+  }
+}
+
+// Whether the derivation names just this source, and the input draws on others too.
+spec fn is_named_alone(file: Definitions, input: Int, source: Int, today: Int) -> Bool {
+  is_named(file, input, source, today)
+    and every other in file.columns {
+      if is_named(file, input, other.step, today) { other.step == source }
+    }
+    and any other in file.columns {
+      other.step != source
+        and is_source(file, other.step)
+        and depends_on(file.steps, input, other.step)
+    }
+}
+
+pub spec fn is_right(
+  found: SourceLag?,
+  file: Definitions,
+  input: Int,
+  finding: Leak?,
+  days: [Day],
+) -> Bool {
+  opaque
+
+  leak = finding else return found is none
+  match found {
+    some(SourceLag { source, lag }) => file.columns.has(source)
+      and is_named_alone(file, input, source.step, leak.worst_day)
+      and lag > 0
+      and mends(file, input, source.step, lag, days)
+      and not mends(file, input, source.step, lag - 1, days)
+    none => every source in file.columns {
+      if is_named_alone(file, input, source.step, leak.worst_day) {
+        every lag: Int { not mends(file, input, source.step, lag, days) }
+      }
+    }
+  }
+}
+
+// A suggestion never names a source that's known in advance, or one that the input doesn't draw on.
+pub proof fn no_wrong_source(
+  found: SourceLag,
+  file: Definitions,
+  input: Int,
+  finding: Leak?,
+  days: [Day],
+) {
+  require is_right(found, file, input, finding, days)
+  claim file.steps[found.source.step] is :source(publication) and publication is not :in_advance
+  claim depends_on(file.steps, input, found.source.step)
+
+  if finding is some(leak) {
+    named_is_drawn_on(file, input, found.source.step, leak.worst_day)
+  }
+}
 
 // For each input, the smallest lag of its one late source that removes its leak on all of the
 // forecast days, or none if there's no such lag to suggest.
 pub fn find(file: Definitions, findings: [Leak?], days: [Day]) -> List<SourceLag?> {
+  proved require findings.size == file.inputs.size
+  proved require every finding in findings {
+    if finding is some(leak) { days.has(leak.worst_day) }
+  }
+
+  claim result.size == file.inputs.size
+  claim every at, input in file.inputs {
+    is_right(result[at], file, input.step, findings[at], days)
+  }
+
   // A derivation is for one day. Other days can have other causes, or need a longer lag.
-  candidates = with_no_other_cause(file, candidates_in(file, findings), days)
+  named = candidates_in(file, findings)
+  candidates = with_no_other_cause(file, named, days)
   suspects = candidates.map(candidate => candidate.suspect)
   lags = route.smallest_lags(file.steps, suspects, file.horizon, days)
 
+  prove every candidate in named {
+    candidates.has(candidate)
+      or is_right(none, file, candidate.suspect.input, findings[candidate.at], days)
+  } by {
+    if not candidates.has(candidate) {
+      is_past_mending(file, candidate, findings[candidate.at], days)
+    }
+  }
+
+  prove every at, input in file.inputs {
+    if has_no_candidate(file, input.step, findings[at]) {
+      is_right(none, file, input.step, findings[at], days)
+    }
+  }
+
   var found = List<SourceLag?>.filled(file.inputs.size, none)
   for done, candidate in candidates {
+    invariant found.size == file.inputs.size and every at, input in file.inputs {
+      is_right(found[at], file, input.step, findings[at], days)
+        or any later in done..candidates.size { candidates[later].at == at }
+    }
+
+    proof is_mended(file, candidate, findings[candidate.at], lags[done], days)
     found[candidate.at] = SourceLag { source: candidate.source, lag: lags[done] }
   }
 
@@ -29,9 +155,32 @@ pub fn find(file: Definitions, findings: [Leak?], days: [Day]) -> List<SourceLag
 data Candidate { at: Int, source: Column, suspect: Suspect }
 
 fn candidates_in(file: Definitions, findings: [Leak?]) -> List<Candidate> {
+  proved require findings.size == file.inputs.size
+  claim every candidate in result {
+    candidate.is_within(file)
+      and findings[candidate.at] is some(leak)
+      and candidate.is_shown(file, leak.worst_day)
+  }
+
+  claim every at, input in file.inputs {
+    has_no_candidate(file, input.step, findings[at])
+      or any candidate in result { candidate.at == at }
+  }
+
   sources = file.sources()
   var candidates = List<Candidate>()
   for at, finding in findings {
+    invariant every candidate in candidates {
+      candidate.is_within(file)
+        and findings[candidate.at] is some(found)
+        and candidate.is_shown(file, found.worst_day)
+    }
+
+    invariant every done in 0..at {
+      has_no_candidate(file, file.inputs[done].step, findings[done])
+        or any candidate in candidates { candidate.at == done }
+    }
+
     leak = finding else continue
     candidates.push(candidate_for(file, sources, at, leak.worst_day) else continue)
   }
@@ -40,22 +189,97 @@ fn candidates_in(file: Definitions, findings: [Leak?]) -> List<Candidate> {
 }
 
 fn candidate_for(file: Definitions, sources: [Column], at: Int, today: Day) -> Candidate? {
+  proved require every source in sources {
+    file.columns.has(source) and is_source(file, source.step)
+  }
+
+  proved require every column in file.columns {
+    if is_source(file, column.step) { sources.has(column) }
+  }
+
+  claim if result is some(candidate) {
+    candidate.at == at and candidate.is_within(file) and candidate.is_shown(file, today)
+  }
+
+  claim if result is none {
+    every column in file.columns {
+      not is_named_alone(file, file.inputs[at].step, column.step, today)
+    }
+  }
+
   input = file.inputs[at]
   is_used = timing.used_by(file.steps, [input.step])
   drawn_on = sources.filter(source => is_used[source.step])
+  prove every column in file.columns {
+    if is_named(file, input.step, column.step, today) { drawn_on.has(column) }
+  } by {
+    named_is_drawn_on(file, input.step, column.step, today)
+  }
+
+  prove every source in drawn_on {
+    file.columns.has(source)
+      and is_source(file, source.step)
+      and depends_on(file.steps, input.step, source.step)
+  }
+
   if drawn_on.all(source => source.step == drawn_on[0].step) { return none }
 
   trace = file.trace(input, today)
-  late = drawn_on.filter(source => trace.waits_for(source.step) is some(day) and day > today)
-  source = try late.first()
-  if late.any(other => other.step != source.step) { return none }
+  prove every source in drawn_on {
+    is_named(file, input.step, source.step, today) != trace.has_waited(source.step, today)
+  }
 
-  newest = trace.newest(source.step) else panic("a late source is drawn on")
-  lag = newest - route.last_published(file.steps[source.step], today)
+  prove every column in file.columns {
+    if is_named_alone(file, input.step, column.step, today) {
+      drawn_on.has(column) and is_late_alone(trace, drawn_on, column.step, today)
+    }
+  }
+
+  source = try only_late(trace, drawn_on, today)
+  prove any other in drawn_on { other.step != source.step }
+  lag = lag_on(trace, source.step, today)
   Candidate { at, source, suspect: Suspect { input: input.step, source: source.step, lag } }
 }
 
+fn only_late(trace: Trace, sources: [Column], today: Day) -> Column? {
+  claim match result {
+    some(source) => sources.has(source) and is_late_alone(trace, sources, source.step, today)
+    none => every source in sources { not is_late_alone(trace, sources, source.step, today) }
+  }
+
+  late = sources.filter(source => is_late(trace, source.step, today))
+  source = try late.first()
+  if late.all(other => other.step == source.step) { source } else { none }
+}
+
+fn is_late(trace: Trace, source: StepId, today: Day) -> Bool {
+  claim result == not trace.has_waited(source, today)
+
+  trace.waits_for(source) is some(day) and day > today
+}
+
+// The lag that a source needs on this one day.
+fn lag_on(trace: Trace, source: StepId, today: Day) -> Int {
+  claim result > 0 or trace.has_waited(source, today)
+  claim not exists_if_lagged(trace.steps, source, result - 1, trace.id, trace.day, today)
+
+  newest = trace.newest(source) else panic("a late source is drawn on")
+  published = route.last_published(trace.steps[source], today)
+  lag = newest - published
+  proof lagged_figures_exist(trace.steps, source, lag - 1, trace.id, trace.day, newest, today)
+  prove every used: Day {
+    if used <= published { is_released(trace.steps[source], used, today) }
+  } by {
+    ingredients.older_needs_less(trace.steps[source], used, published, today)
+  }
+
+  lag
+}
+
 fn with_no_other_cause(file: Definitions, candidates: [Candidate], days: [Day]) -> List<Candidate> {
+  proved require every candidate in candidates { candidate.is_within(file) }
+  claim result == candidates.filter(candidate => candidate.is_sole_cause(file, days))
+
   suspects = candidates.map(candidate => candidate.suspect)
   is_sole = blame.are_sole_causes(file.steps, suspects, file.horizon, days)
   var kept = List<Candidate>()

@@ -66,10 +66,39 @@ pub spec fn depends_on(steps: [Step], id: Int, ingredient: Int) -> Bool {
 
 // Whether each step goes into any of the inputs.
 pub fn used_by(steps: [Step], inputs: [StepId]) -> List<Bool> {
+  proved require are_sound(steps)
+  claim has_ingredients(result, steps, 0)
+  claim every input in inputs { 0 <= input < steps.size and result[input] }
+  claim every id in 0..steps.size {
+    result[id] == any input in inputs { depends_on(steps, input, id) }
+  } by {
+    prove every input in inputs {
+      if depends_on(steps, input, id) { result[id] }
+    } by {
+      has_deep_ingredients(result, steps, input, id)
+    }
+  }
+
   var is_used = List.filled(steps.size, false)
   for input in inputs { is_used[input] = true }
   for id, step in reverse steps {
+    invariant has_ingredients(is_used, steps, id)
+    invariant every input in inputs { 0 <= input < steps.size and is_used[input] }
+    invariant every used in 0..steps.size {
+      if is_used[used] {
+        any input in inputs { depends_on(steps, input, used) }
+      }
+    }
+
     if not is_used[id] { continue }
+    prove every input in inputs {
+      every of in 0..id {
+        if depends_on(steps, input, id) and is_made_from(step, of) { depends_on(steps, input, of) }
+      }
+    } by {
+      depends_through(steps, input, id, of)
+    }
+
     match step {
       :constant | :source(_) => {}
       :window(of, _) | :months_ago(of, _) | :whole(of, _) | :to_date(of, _) => is_used[of] = true

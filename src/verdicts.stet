@@ -14,6 +14,7 @@ data Verdict { leak: Leak?, source_lag: SourceLag?, text: Text }
 spec fn Verdict.is_right(self, file: Definitions, input: Column, days: [Day]) -> Bool {
   leaks.is_right(@leak, file.steps, input.step, file.horizon, days)
     and (@leak is none) == leaks.is_safe(file.steps, input.step, 0, file.horizon, days)
+    and source_lags.is_right(@source_lag, file, input.step, @leak, days)
     and match @leak {
       none => @text == "ok    {input.name}\n"
       some(leak) => states_leak(@text, input.name, leak.extra_lag, @source_lag)

@@ -212,7 +212,7 @@ proof fn is_exact(found: Trace, id: Int) {
 }
 
 // The part of `exists` that's about a step itself, and not about its ingredients.
-spec fn is_released(step: Step, day: Int, today: Int) -> Bool {
+pub spec fn is_released(step: Step, day: Int, today: Int) -> Bool {
   match step {
     :source(publication) => timing.is_published(publication, day, today)
     :whole(_, :month) => end_of(month_with(day)) <= today
@@ -299,5 +299,18 @@ proof fn waits_decide(found: Trace, today: Int) {
     }
   } else if every at in 0..=found.id { found.has_waited(at, today) } {
     exists_after_waits(found, found.id, found.day, today)
+  }
+}
+
+// An older value of a step reads no later day than a newer one, and waits no longer.
+pub proof fn older_needs_less(step: Step, older: Int, newer: Int, today: Int) {
+  claim if older <= newer { last_read(step, older) <= last_read(step, newer) }
+  claim if older <= newer and is_released(step, newer, today) { is_released(step, older, today) }
+
+  if older > newer { return }
+  calendar.edges_are_in_order(older, newer)
+  calendar.months_are_in_order(month_with(newer), month_with(older))
+  if step is :months_ago(_, months) {
+    calendar.months_are_in_order(month_with(older) - months, month_with(newer) - months)
   }
 }

@@ -262,3 +262,36 @@ proof fn exists_without_releases(before: [Step], after: [Step], id: Int, day: In
     }
   }
 }
+
+// Whether each step that's used, from `first` on, has its ingredients used too.
+pub spec fn has_ingredients(is_used: [Bool], steps: [Step], first: Int) -> Bool {
+  is_used.size == steps.size and every id in max(first, 0)..steps.size {
+    every of in 0..id {
+      if is_used[id] and is_made_from(steps[id], of) { is_used[of] }
+    }
+  }
+}
+
+proof fn has_deep_ingredients(is_used: [Bool], steps: [Step], id: Int, ingredient: Int) {
+  require has_ingredients(is_used, steps, 0) and depends_on(steps, id, ingredient) and is_used[id]
+  decreases max(id, 0)
+  claim is_used[ingredient]
+
+  prove every of in 0..id {
+    if is_made_from(steps[id], of) and depends_on(steps, of, ingredient) { is_used[ingredient] }
+  } by {
+    has_deep_ingredients(is_used, steps, of, ingredient)
+  }
+}
+
+proof fn depends_through(steps: [Step], id: Int, middle: Int, ingredient: Int) {
+  require depends_on(steps, id, middle) and depends_on(steps, middle, ingredient)
+  decreases max(id, 0)
+  claim depends_on(steps, id, ingredient)
+
+  prove every of in 0..id {
+    if depends_on(steps, of, middle) { depends_on(steps, of, ingredient) }
+  } by {
+    depends_through(steps, of, middle, ingredient)
+  }
+}

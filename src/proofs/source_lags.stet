@@ -1,0 +1,228 @@
+part of source_lags
+
+spec fn Candidate.is_within(self, file: Definitions) -> Bool {
+  0 <= @at < file.inputs.size
+    and file.columns.has(@source)
+    and @suspect.input == file.inputs[@at].step
+    and @suspect.source == @source.step
+    and @suspect.is_within(file.steps)
+    and depends_on(file.steps, @suspect.input, @suspect.source)
+}
+
+// Whether the derivation for `today` names just this source, and shows that it needs all of its
+// lag.
+spec fn Candidate.is_shown(self, file: Definitions, today: Int) -> Bool {
+  Suspect { input, source, lag } = @suspect
+  is_named_alone(file, input, source, today)
+    and lag > 0
+    and not exists_if_lagged(file.steps, source, lag - 1, input, today + file.horizon, today)
+}
+
+spec fn Candidate.is_sole_cause(self, file: Definitions, days: [Day]) -> Bool {
+  every today in days { @suspect.is_sole_cause(file.steps, file.horizon, today) }
+}
+
+spec fn has_no_candidate(file: Definitions, input: Int, finding: Leak?) -> Bool {
+  leak = finding else return true
+  every source in file.columns { not is_named_alone(file, input, source.step, leak.worst_day) }
+}
+
+spec fn is_late_alone(trace: Trace, sources: [Column], source: Int, today: Int) -> Bool {
+  every other in sources {
+    trace.has_waited(other.step, today) == (other.step != source)
+  }
+}
+
+proof fn drawing_is_depending(steps: [Step], id: Int, day: Int, source: Int, used: Int) {
+  decreases max(id, 0)
+  claim if draws_on(steps, id, day, source, used) { depends_on(steps, id, source) }
+
+  if not 0 <= id < steps.size { return }
+  prove every of in 0..id {
+    every next in first_read(steps[id], day)..=last_read(steps[id], day) {
+      if draws_on(steps, of, next, source, used) { depends_on(steps, of, source) }
+    }
+  } by {
+    drawing_is_depending(steps, of, next, source, used)
+  }
+}
+
+proof fn named_is_drawn_on(file: Definitions, input: Int, source: Int, today: Int) {
+  claim if is_named(file, input, source, today) { depends_on(file.steps, input, source) }
+
+  day = today + file.horizon
+  prove every used: Day {
+    if draws_on(file.steps, input, day, source, used) { depends_on(file.steps, input, source) }
+  } by {
+    drawing_is_depending(file.steps, input, day, source, used)
+  }
+}
+
+proof fn lagged_figures_exist(
+  steps: [Step],
+  source: Int,
+  lag: Int,
+  id: Int,
+  day: Int,
+  used: Int,
+  today: Int,
+) {
+  require draws_on(steps, id, day, source, used)
+  decreases max(id, 0)
+  claim if exists_if_lagged(steps, source, lag, id, day, today) {
+    exists(steps, source, used - lag, today)
+  }
+
+  prove every of in 0..id {
+    every next in first_read(steps[id], day)..=last_read(steps[id], day) {
+      if draws_on(steps, of, next, source, used)
+          and exists_if_lagged(steps, source, lag, of, next, today) {
+        exists(steps, source, used - lag, today)
+      }
+    }
+  } by {
+    lagged_figures_exist(steps, source, lag, of, next, used, today)
+  }
+}
+
+// The two things that `blame` and `route` work out: that nothing else is late, and that the newest
+// figure that's read from the lagged source is published.
+spec fn has_both_parts(
+  steps: [Step],
+  source: Int,
+  lag: Int,
+  id: Int,
+  day: Int,
+  today: Int,
+) -> Bool {
+  exists_without(steps, source, id, day, today)
+    and if depends_on(steps, id, source) {
+      exists(steps, source, route.newest_read(steps, source, id, day) - lag, today)
+    }
+}
+
+proof fn older_exists_if_lagged(
+  steps: [Step],
+  source: Int,
+  lag: Int,
+  id: Int,
+  older: Int,
+  newer: Int,
+  today: Int,
+) {
+  require older <= newer and exists_if_lagged(steps, source, lag, id, newer, today)
+  decreases max(id, 0)
+  claim exists_if_lagged(steps, source, lag, id, older, today)
+
+  timing.older_exists(steps, source, older - lag, newer - lag, today)
+  if id == source { return }
+  step = steps[id]
+  ingredients.older_needs_less(step, older, newer, today)
+  prove first_read(step, newer) <= last_read(step, newer)
+  prove every of in 0..id {
+    every used in first_read(step, older)..=last_read(step, older) {
+      if is_made_from(step, of) { exists_if_lagged(steps, source, lag, of, used, today) }
+    }
+  } by {
+    older_exists_if_lagged(steps, source, lag, of, used, last_read(step, newer), today)
+  }
+}
+
+proof fn parts_decide(steps: [Step], source: Int, lag: Int, id: Int, day: Int, today: Int) {
+  require are_sound(steps) and 0 <= id < steps.size
+  decreases id
+  claim exists_if_lagged(steps, source, lag, id, day, today)
+    == has_both_parts(steps, source, lag, id, day, today)
+
+  if id == source { return }
+  step = steps[id]
+  newest = last_read(step, day)
+  prove first_read(step, day) <= newest
+  prove every of in 0..id {
+    every used in first_read(step, day)..=newest {
+      if exists_if_lagged(steps, source, lag, of, newest, today) {
+        exists_if_lagged(steps, source, lag, of, used, today)
+      }
+    }
+  } by {
+    older_exists_if_lagged(steps, source, lag, of, used, newest, today)
+  }
+
+  match step {
+    :constant | :source(_) => {}
+    :window(of, _) | :months_ago(of, _) | :whole(of, _) | :to_date(of, _) => {
+      prove is_made_from(step, of)
+      parts_decide(steps, source, lag, of, newest, today)
+    }
+    :combine(left, right) => {
+      prove is_made_from(step, left) and is_made_from(step, right)
+      parts_decide(steps, source, lag, left, day, today)
+      parts_decide(steps, source, lag, right, day, today)
+    }
+  }
+}
+
+proof fn mends_by_parts(file: Definitions, candidate: Candidate, lag: Int, days: [Day]) {
+  require candidate.is_within(file)
+
+  spec suspect = candidate.suspect
+  claim mends(file, suspect.input, suspect.source, lag, days)
+    == (candidate.is_sole_cause(file, days) and every today in days {
+      route.is_enough(file.steps, suspect, lag, file.horizon, today)
+    })
+
+  prove every today in days {
+    exists_if_lagged(file.steps, suspect.source, lag, suspect.input, today + file.horizon, today)
+      == (suspect.is_sole_cause(file.steps, file.horizon, today)
+        and route.is_enough(file.steps, suspect, lag, file.horizon, today))
+  } by {
+    parts_decide(file.steps, suspect.source, lag, suspect.input, today + file.horizon, today)
+  }
+}
+
+proof fn is_mended(file: Definitions, candidate: Candidate, finding: Leak?, lag: Int, days: [Day]) {
+  require candidate.is_within(file) and candidate.is_sole_cause(file, days)
+  require finding is some(leak)
+    and days.has(leak.worst_day)
+    and candidate.is_shown(file, leak.worst_day)
+  require route.is_smallest(file.steps, candidate.suspect, lag, file.horizon, days)
+    and lag <= Int.max_value()
+  claim is_right(
+    SourceLag { source: candidate.source, lag },
+    file,
+    candidate.suspect.input,
+    finding,
+    days,
+  )
+
+  mends_by_parts(file, candidate, lag, days)
+  mends_by_parts(file, candidate, lag - 1, days)
+}
+
+proof fn is_past_mending(file: Definitions, candidate: Candidate, finding: Leak?, days: [Day]) {
+  require candidate.is_within(file) and not candidate.is_sole_cause(file, days)
+  require finding is some(leak) and candidate.is_shown(file, leak.worst_day)
+  claim is_right(none, file, candidate.suspect.input, finding, days)
+
+  prove every lag: Int {
+    not mends(file, candidate.suspect.input, candidate.suspect.source, lag, days)
+  } by {
+    mends_by_parts(file, candidate, lag, days)
+  }
+}
+
+// With no lag, `exists_if_lagged` is the rule that every verdict comes from.
+pub proof fn no_lag_changes_nothing(steps: [Step], source: Int, id: Int, day: Int, today: Int) {
+  require are_sound(steps)
+  decreases max(id, 0)
+  claim exists_if_lagged(steps, source, 0, id, day, today) == exists(steps, id, day, today)
+
+  if id == source or not 0 <= id < steps.size { return }
+  prove every of in 0..id {
+    every used in first_read(steps[id], day)..=last_read(steps[id], day) {
+      exists_if_lagged(steps, source, 0, of, used, today) == exists(steps, of, used, today)
+    }
+  } by {
+    no_lag_changes_nothing(steps, source, of, used, today)
+  }
+}
