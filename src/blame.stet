@@ -53,7 +53,6 @@ pub fn are_sole_causes(
     blame = blame_on(steps, is_used, today)
     var last_served = Int.max_value()
     for at, suspect in suspects {
-      invariant holds_so_far(is_sole, steps, suspects, horizon, days, done)
       invariant every other in 0..at {
         every later in today..=last_served {
           if is_sole[other] { suspects[other].is_sole_cause(steps, horizon, later) }
@@ -71,12 +70,7 @@ pub fn are_sole_causes(
     }
 
     // What's known today may already be enough for the next forecasts.
-    while done < days.size and today <= days[done] <= last_served {
-      invariant 0 <= done <= days.size
-        and holds_so_far(is_sole, steps, suspects, horizon, days, done)
-
-      done += 1
-    }
+    while done < days.size and today <= days[done] <= last_served { done += 1 }
   }
 
   is_sole
@@ -102,8 +96,6 @@ fn blame_on(steps: [Step], is_used: [Bool], today: Day) -> Blame {
   }
 
   for id, step in steps {
-    invariant blame.is_done_before(id, steps, is_used, today)
-
     if is_used[id] { blame.work_out(id, step, today) }
   }
 

@@ -52,13 +52,6 @@ pub fn smallest_lags(steps: [Step], suspects: [Suspect], horizon: Size, days: [D
   var routes = Routes {}, searches = List<Search>()
   for at, suspect in suspects {
     invariant searches.size == at
-    invariant every done in 0..at {
-      stands_for(routes.steps, searches[done].place, steps, suspects[done])
-    }
-
-    invariant every done in 0..at {
-      searches[done].is_on_track(steps, suspects[done], horizon, days)
-    }
 
     spec before = routes.steps
     place = routes.add_route(steps, suspect)
@@ -78,8 +71,6 @@ pub fn smallest_lags(steps: [Step], suspects: [Suspect], horizon: Size, days: [D
 
     covered = routes.covered_by(newest)
     for at in 0..searches.size {
-      invariant are_on_track(searches, routes.steps, steps, suspects, horizon, days)
-
       edit search = searches[at]
       if search.newest != newest { continue }
       last_served = covered[search.place] - horizon
@@ -175,7 +166,6 @@ fn Routes.add_route(edit self, steps: [Step], suspect: Suspect) -> StepId {
   is_used = timing.used_by(steps, [input])
   var places = List<StepId?>.filled(input + 1, none)
   for id in 0..input + 1 {
-    invariant (old @steps).is_prefix_of(@steps) and places.size == input + 1
     invariant every later in id..places.size { places[later] is none }
     invariant are_placed(places, @steps, steps, is_used, source, id)
 
@@ -191,7 +181,6 @@ fn Routes.add_route(edit self, steps: [Step], suspect: Suspect) -> StepId {
     places_are_right(places, @steps, steps, is_used, source, input, day)
   }
 
-  proof places_are_right(places, @steps, steps, is_used, source, input, 0)
   place
 }
 
@@ -229,6 +218,7 @@ fn Routes.covered_by(self, newest: Day) -> List<Day> {
   var covered = List<Day>()
   covered.reserve(@steps.size)
   for id, step in @steps {
+    // Each step's answer is built from the answers that are already right.
     invariant covered.size == id
       and every done in 0..id { is_edge(@steps, done, covered[done], newest) }
 

@@ -170,12 +170,6 @@ fn candidates_in(file: Definitions, findings: [Leak?]) -> List<Candidate> {
   sources = file.sources()
   var candidates = List<Candidate>()
   for at, finding in findings {
-    invariant every candidate in candidates {
-      candidate.is_within(file)
-        and findings[candidate.at] is some(found)
-        and candidate.is_shown(file, found.worst_day)
-    }
-
     invariant every done in 0..at {
       has_no_candidate(file, file.inputs[done].step, findings[done])
         or any candidate in candidates { candidate.at == done }

@@ -82,8 +82,6 @@ pub fn used_by(steps: [Step], inputs: [StepId]) -> List<Bool> {
   var is_used = List.filled(steps.size, false)
   for input in inputs { is_used[input] = true }
   for id, step in reverse steps {
-    invariant has_ingredients(is_used, steps, id)
-    invariant every input in inputs { 0 <= input < steps.size and is_used[input] }
     invariant every used in 0..steps.size {
       if is_used[used] {
         any input in inputs { depends_on(steps, input, used) }

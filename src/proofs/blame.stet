@@ -101,17 +101,14 @@ proof fn blame_is_exact(
   claim if includes(blame.known[id], day) { is_there }
 
   step = steps[id]
-  prove blame.is_worked_out(id, step, today)
   match step {
     :constant | :source(_) => edge_decides(blame.known[id], step, :every_day, day, today)
     :window(of, _) | :months_ago(of, _) | :whole(of, _) | :to_date(of, _) => {
-      prove is_made_from(step, of)
       edge_decides(blame.known[id], step, blame.known[of], day, today)
       edge_decides(blame.without_slowest[id], step, blame.without_slowest[of], day, today)
       blame_is_exact(blame, steps, is_used, source, of, last_read(step, day), today)
     }
     :combine(left, right) => {
-      prove is_made_from(step, left) and is_made_from(step, right)
       blame_is_exact(blame, steps, is_used, source, left, day, today)
       blame_is_exact(blame, steps, is_used, source, right, day, today)
     }

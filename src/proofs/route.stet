@@ -56,13 +56,9 @@ proof fn ingredients_decide(routes: [Step], id: Int, covered: [Day], day: Int, n
   }
 
   match routes[id] {
-    :constant | :source(_) => {}
+    :constant | :source(_) | :combine(_, _) => {}
     :window(of, _) | :months_ago(of, _) | :whole(of, _) | :to_date(of, _) =>
       edge_decides(routes, of, covered[of], last_read(routes[id], day), newest)
-    :combine(left, right) => {
-      edge_decides(routes, left, covered[left], day, newest)
-      edge_decides(routes, right, covered[right], day, newest)
-    }
   }
 }
 
@@ -74,29 +70,9 @@ spec fn stands_for(routes: [Step], place: Int, steps: [Step], suspect: Suspect) 
   }
 }
 
-proof fn reach_lasts(before: [Step], after: [Step], id: Int, day: Int) {
-  require before.is_prefix_of(after) and 0 <= id < before.size
-  decreases id
-  claim reach(after, id, day) == reach(before, id, day)
-
-  match before[id] {
-    :window(of, _) | :months_ago(of, _) | :whole(of, _) | :to_date(of, _) if 0 <= of < id =>
-      reach_lasts(before, after, of, last_read(before[id], day))
-    :combine(left, right) if 0 <= left < id and 0 <= right < id => {
-      reach_lasts(before, after, left, day)
-      reach_lasts(before, after, right, day)
-    }
-    else => {}
-  }
-}
-
 proof fn route_lasts(before: [Step], after: [Step], place: Int, steps: [Step], suspect: Suspect) {
   require before.is_prefix_of(after) and stands_for(before, place, steps, suspect)
   claim stands_for(after, place, steps, suspect)
-
-  prove every day: i128 { reach(after, place, day) == reach(before, place, day) } by {
-    reach_lasts(before, after, place, day)
-  }
 }
 
 spec fn is_at(routes: [Step], place: Int, step: Step) -> Bool {
@@ -145,15 +121,12 @@ proof fn places_are_right(
   }
 
   step = steps[id]
-  prove is_placed(places, routes, step, source, id)
   match step {
     :constant | :source(_) => {}
     :window(of, _) | :months_ago(of, _) | :whole(of, _) | :to_date(of, _) => {
-      prove is_made_from(step, of)
       places_are_right(places, routes, steps, is_used, source, of, last_read(step, day))
     }
     :combine(left, right) => {
-      prove is_made_from(step, left) and is_made_from(step, right)
       places_are_right(places, routes, steps, is_used, source, left, day)
       places_are_right(places, routes, steps, is_used, source, right, day)
     }
@@ -248,19 +221,13 @@ proof fn stays_on_track(
   prove exists(steps, source, published, today) and not exists(steps, source, published + 1, today)
   if today > last_served {
     edge_decides(routes, before.place, last_served + horizon, today + horizon, newest)
-    used = newest_read(steps, source, input, today + horizon)
-    timing.older_exists(steps, source, published + 1, used - before.lag, today)
-    prove not is_enough(steps, suspect, after.lag - 1, horizon, today)
   }
 
   prove every at in 0..after.done { is_enough(steps, suspect, after.lag, horizon, days[at]) } by {
     used = newest_read(steps, source, input, days[at] + horizon)
-    if at < before.done {
-      timing.older_exists(steps, source, used - after.lag, used - before.lag, days[at])
-    } else {
+    if at >= before.done {
       edge_decides(routes, before.place, last_served + horizon, days[at] + horizon, newest)
       timing.older_exists(steps, source, used - after.lag, published, today)
-      prove exists(steps, source, used - after.lag, today)
     }
   }
 }

@@ -118,7 +118,6 @@ proof fn older_exists_if_lagged(
   if id == source { return }
   step = steps[id]
   ingredients.older_needs_less(step, older, newer, today)
-  prove first_read(step, newer) <= last_read(step, newer)
   prove every of in 0..id {
     every used in first_read(step, older)..=last_read(step, older) {
       if is_made_from(step, of) { exists_if_lagged(steps, source, lag, of, used, today) }
@@ -137,7 +136,6 @@ proof fn parts_decide(steps: [Step], source: Int, lag: Int, id: Int, day: Int, t
   if id == source { return }
   step = steps[id]
   newest = last_read(step, day)
-  prove first_read(step, day) <= newest
   prove every of in 0..id {
     every used in first_read(step, day)..=newest {
       if exists_if_lagged(steps, source, lag, of, newest, today) {
@@ -151,11 +149,9 @@ proof fn parts_decide(steps: [Step], source: Int, lag: Int, id: Int, day: Int, t
   match step {
     :constant | :source(_) => {}
     :window(of, _) | :months_ago(of, _) | :whole(of, _) | :to_date(of, _) => {
-      prove is_made_from(step, of)
       parts_decide(steps, source, lag, of, newest, today)
     }
     :combine(left, right) => {
-      prove is_made_from(step, left) and is_made_from(step, right)
       parts_decide(steps, source, lag, left, day, today)
       parts_decide(steps, source, lag, right, day, today)
     }
