@@ -41,6 +41,22 @@ For that file, `check` prints:
 The day that's shown is one that needs all of the lag. With months, the lag can differ from the wait:
 a total that's one day late may take a week's shift to reach the month before.
 
+### Lagging only the late source
+
+Shifting a whole input also moves the sources that were right. So if a derivation names just one source,
+and the input draws on others too, the leak's paragraph has one more line. With the sources above,
+`uplift = shift(sales, 7) * promotions` gets:
+
+          Smallest extra lag: 2 days, as in shift(uplift, 2)
+          Or lag one source: put shift(sales, 2) in place of sales
+
+That means every use of `sales` that goes into this input, also through other columns. Here
+`shift(sales, 7)` becomes `shift(shift(sales, 2), 7)`.
+
+The number is the smallest lag of that source that removes the leak. Inside a total or a `shift_months`,
+it can be more or less than the input's. The line is left out if no lag of that source is enough: when
+a monthly total's own month is still open, or another source is late on some other forecast day.
+
 ## Writing definitions
 
 A file has one statement on each line, and `#` starts a comment. Define a name before you use it.
@@ -134,6 +150,10 @@ It waits for its own month to close, even over planned or lagged figures. There 
 - An input is only found to leak if there's a forecast day on which it isn't available.
 - The lag that's found removes the leak on all the days that were checked, and one day less doesn't.
   The days that leak are counted exactly, and the worst day is the first that needs all of the lag.
+- A lag that's suggested for one source also removes the leak on all the days that were checked, and one
+  day less doesn't. That source is never known in advance, and the input draws on it.
+- A leak's paragraph ends with that suggestion just when the input has several sources, only one of them
+  is late on the worst day, and some lag of that one removes the leak.
 - `check` prints each input once, as `ok` or as `LEAK` with its own lag. A run that prints its whole
   report gives 1 if there's a leak, and 0 if there's none.
 - Nothing counts as available until each figure that it draws on is published, and each month that it
@@ -172,10 +192,13 @@ The proofs are about runs that finish, and don't rule out a crash.
 The whole text of both reports is compared with a slow model for one day at a time, on generated files
 with nested formulas, weeks, releases and several inputs. For a schedule's whole 400 years, `check` is
 compared on small generated files with monthly forecasts, on one file with each kind of schedule, and on
-one that mixes weeks, months and releases.
+one that mixes weeks, months and releases. A source's suggested shift is also pasted into generated
+files, which then have to pass.
 
 Nothing checks that the definitions match the code that really builds your columns.
 
 `check` tries every forecast day in the calendar's 400-year cycle. For a daily forecast, 1,000 inputs
-with monthly totals take 6 to 10 seconds, and 10,000 up to 100. With `--on`, 10,000 take about a second.
+with monthly totals take about 5 seconds, and 10,000 up to 100. With `--on`, 10,000 take a few seconds.
 3,000 inputs that each total a weekly source with its own release days take about 20 seconds.
+Suggesting a lag for one source goes over the days again, so 1,000 inputs that all get such a line
+take 4 to 12 seconds, or about 20 if each has a monthly total and another source with no day to spare.
