@@ -144,18 +144,19 @@ It waits for its own month to close, even over planned or lagged figures. There 
 
 ## How far to trust it
 
-**Proved,** for the definitions as they were read:
-- An input that passes has every ingredient available on every forecast day, in any year, for the
-  horizon and for any nearer day. With `--on`, that's for the one forecast day.
+**Proved,** for the definitions as they were read. With `--on`, "every forecast day" means just the day
+that you give, so an input that passes, or takes a suggested lag, may still leak on other days.
+- An input that passes has every ingredient available on every forecast day, in any year, for the day
+  that's forecast and for any nearer one.
 - An input is only found to leak if there's a forecast day on which it isn't available.
-- The lag that's found removes the leak on all the days that were checked, and one day less doesn't.
-  The days that leak are counted exactly, and the worst day is the first that needs all of the lag.
-- A lag that's suggested for one source also removes the leak on all the days that were checked, and one
-  day less doesn't. That source is never known in advance, and the input draws on it.
+- An input's extra lag removes its leak on every forecast day, and one day less doesn't. The days that
+  leak are counted exactly. The day that's picked as the worst is the first that needs all of the lag.
+- A lag that's suggested for one source also removes the leak on every forecast day, and one day less
+  doesn't. That source is never known in advance, and the input draws on it.
 - A leak's paragraph ends with that suggestion just when the input has several sources, only one of them
   is late on the worst day, and some lag of that one removes the leak.
 - `check` prints each input once, as `ok` or as `LEAK` with its own lag. A run that prints its whole
-  report gives 1 if there's a leak, and 0 if there's none.
+  report exits with 1 if there's a leak, and with 0 if there's none.
 - Nothing counts as available until each figure that it draws on is published, and each month that it
   totals has closed. So a monthly total waits for its month's end plus the delay of each source in it,
   through any arithmetic, renaming or window. A source that's lagged inside the total is waited for
@@ -172,9 +173,10 @@ It waits for its own month to close, even over planned or lagged figures. There 
 
 **Proved of reading a file:**
 - Nothing in a file that's accepted refers to something missing, or to itself. It has an input.
-- A column depends on every name that was looked up in its formula, and on every shift, window and
-  total that was built for it. An `input` line adds each name that's read from it, and removes none.
-- A list of weekdays has just the weekdays that were read for it.
+- Once a name has been read in a formula, it counts toward that column. So does each shift, window and
+  total, once it's been recorded.
+- Each name that's read from an `input` line becomes an input.
+- A schedule keeps each weekday that's read from its list, and gains no others.
 - Every line is read, up to its comment. No column, input or forecast that a line adds is lost or
   changed by the end of the file.
 
@@ -182,7 +184,8 @@ The proofs are about runs that finish, and don't rule out a crash.
 
 **Only tested:**
 - That the text means what the tables above say: finding its lines, words and numbers, what each
-  statement adds, the days that each function stands for, and refusing mistakes with exit code 2.
+  statement adds, and which shift, window or total is recorded for each function.
+- That a correct file is accepted, and one with a mistake is refused with exit code 2.
 - Which dates fall on each weekday, for a forecast, a release or the end of a week.
 - Writing out dates, the sources under each column in `dates`, and how many days late a column is.
 - Writing out a derivation and a share of days. That includes the day that a derivation is shown for,
