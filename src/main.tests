@@ -557,6 +557,19 @@ test "a file that can't be read or understood gives 2, and no verdict" with scen
   })
 }
 
+test "a second --on is refused, however it's written" with scenarios {
+  text = "{start}last_month = shift_months(monthly_total(sales), 1)\ninput last_month"
+  command = each("check", "dates")
+  first = "--on{each(" ", "=")}2027-03-01"
+  second = "--on{each(" ", "=")}{each("2027-03-10", "2027-03-01")}"
+  with_file(text, () => {
+    for rest in ["f {first} {second}", "{first} f {second}", "{second} {first} f"] {
+      expect run_command("{command} {rest}") is CommandResult { exit_code: 2, stdout: "", stderr }
+        and stderr.starts_with("hindsight: --on was given twice")
+    }
+  })
+}
+
 test "a source that's known in advance can't be released" with scenarios {
   text = "forecast 7 days ahead\nsource promotions known in advance released every Monday\ninput promotions\n"
   with_file(text, () => {
