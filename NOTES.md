@@ -22,6 +22,7 @@
 8. Nothing that draws on a weekly source's figure exists before its week ends and its delay passes.
 9. A lag is never suggested for a source that's known in advance, or one that the input doesn't draw on.
 10. Suggesting a lag for one source adds its line, and changes nothing else in a report or an exit code.
+11. No day that's given with `--on` is ever dropped in silence.
 
 ## Other rules
 - A monthly total waits for its own month to close, even over planned or lagged figures, and otherwise

@@ -10,7 +10,7 @@ only, and needs none of your data.
     tmp/hindsight dates examples/furniture.txt --on 2027-03-01  # what every column draws on, and when it exists
 
 `check` exits with 0 if nothing leaks and with 1 if something does. Either command exits with 2 if it
-can't give an answer, as when the file has a mistake.
+can't give an answer, as when the file has a mistake, or `--on` is given more than once.
 
 ## An example
 

@@ -79,6 +79,6 @@ fn run(command: Command) -> u8 {
 }
 
 fn main() -> u8 {
-  command = cli.read<Command>("hindsight") catch e { return cli.report(e) }
+  command = cli.read<Command>("hindsight", reject_repeats: true) catch e { return cli.report(e) }
   run(command) catch e { io.report(2, "hindsight: {system.unquoted_line(e.message)}") }
 }
