@@ -544,6 +544,35 @@ test "a source's lag has no commas" with scenarios {
   })
 }
 
+test "Hindi and Thai names, and a separate accent, are printed as they were typed" with scenarios {
+  text = """
+    forecast 7 days ahead
+    source बिक्री delay 1 days
+    source สินค้า known in advance
+    cafe\u{301} = (shift(बिक्री, 7) * สินค้า)
+    input cafe\u{301}, สินค้า
+    """
+  expected = """
+    ok    สินค้า
+
+    LEAK  cafe\u{301}, on every forecast day
+          The forecast made on 2027-01-01 for 2027-01-08 can't have it until 2027-01-02:
+            line 4: cafe\u{301} = (shift(बिक्री, 7) * สินค้า)
+              needed for 2027-01-08
+            line 2: source बिक्री delay 1 days
+              needed for 2027-01-01
+              but that isn't all published until 2027-01-02
+          Smallest extra lag: 1 day, as in shift(cafe\u{301}, 1)
+          Or lag one source: put shift(बिक्री, 1) in place of बिक्री
+
+    1 leak in 2 inputs.
+
+    """
+  with_file(text, () => {
+    expect run_command("check f") == CommandResult { exit_code: 1, stdout: expected }
+  })
+}
+
 fn refusal(message: Str) -> CommandResult {
   CommandResult { exit_code: 2, stderr: "hindsight: {message}\n" }
 }
