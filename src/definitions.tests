@@ -1,3 +1,4 @@
+import unicode
 import ./helpers { daily_source, monthly_source, weekly_on }
 
 const start = "forecast 7 days ahead\nsource sales delay 2 days\n"
@@ -111,6 +112,41 @@ test "the words for weeks and releases can still be names" {
   name = each("weekly", "ending", "released", "Sunday", "weekly_total", "week_to_date_total")
   file = read("{start}{name} = sales\na = weekly_total({name}, ending Sunday)\ninput a, {name}")
   expect file.steps[2] == :whole(1, :week(:sunday)) and file.inputs.size == 2
+}
+
+// Whether a name is read whole, and kept as it was typed, in each place where one can stand.
+fn is_usable(name: Str) -> Bool {
+  file = read("""
+    forecast 0 days ahead
+    source {name} delay 1 day
+    {name}{name}={name}*shift({name},1)
+    input {name},{name}{name}
+    """) catch _ {
+    return false
+  }
+
+  file.inputs.map(input => input.name) == [name, name + name]
+}
+
+test "each of Unicode's combining marks can be anywhere in a name but at its start" {
+  ranges = unicode.category_ranges("M") else panic("that's the category of marks")
+  for range in ranges.chunks(2) {
+    for code in range[0]..=range[1] {
+      mark = Char.of(u32(code)) else panic("a mark is a character")
+      expect is_usable("a{mark}") and is_usable("_{mark}{mark}1{mark}b")
+      expect mistake_in("source {mark}a known in advance") == "1:8: expected a name"
+      for statement in ["{mark}a = 1", "a = {mark}sales", "input {mark}sales", "a = 1{mark}"] {
+        expect mistake_in(start + statement).starts_with("3:")
+      }
+    }
+  }
+}
+
+test "the two ways of typing an accent make different names" {
+  (one, other) = each(("cafe\u{301}", "caf\u{e9}"), ("caf\u{e9}", "cafe\u{301}"))
+  text = "{start}source {one} known in advance\n"
+  expect mistake_in("{text}input {other}") == "4:7: {other} isn't defined above this line"
+  expect read("{text}{other} = sales\ninput {one}, {other}").inputs.size == 2
 }
 
 test "every line counts, however it's indented and whatever comes after it" {
