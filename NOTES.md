@@ -46,7 +46,6 @@
 - A number of days or months is at most 100,000, so a larger lag has to be written as several shifts. A
   formula nests at most 200 deep, counting the formula itself.
 - A line ends with LF or CR LF. Any other kind of line break inside it is refused, even in a comment.
-- Names are made of letters, digits and `_`, don't begin with a digit, and are case-sensitive.
 - A monthly forecast or release whose day is past the end of a month falls on that month's last day.
 - `--on` takes any date, even one that isn't in the schedule.
 - Without `--on`, a leak is shown on the first day from 2027-01-01 that needs all of its lag. Its share

@@ -61,6 +61,11 @@ a monthly total's own month is still open, or another source is late on some oth
 
 A file has one statement on each line, and `#` starts a comment. Define a name before you use it.
 
+A name begins with a letter of any script or `_`. After that it can also hold the digits 0 to 9 and any of
+Unicode's combining marks, as `बिक्री` and `สินค้า` do. Names are printed as they were typed, and compared
+character by character. So case matters, and `café` typed with `é` is a different name from `café` typed
+with `e` and a separate accent, though they look the same.
+
 **Every column has a value for each day, and a forecast reads the row of the day that it's for.** If
 your rows are dated by the day that the forecast is made, write `forecast 0 days ahead`.
 

@@ -11,7 +11,13 @@ pub type Count = Int where 0 <= it <= max_count
 // Consumes the next word, which is empty if something else comes next.
 pub fn word(edit line: Scanner) -> Text {
   _ = line.skip_to_token()
-  line.eat_chars_while(c => c == '_' or c.is_digit() or unicode.is_letter(c))
+  if line.peek() is some(first) and is_mark(first) { return "" }
+  line.eat_chars_while(c => c == '_' or c.is_digit() or unicode.is_letter(c) or is_mark(c))
+}
+
+// Whether a character combines with the one before it, as an accent or a Hindi vowel sign does.
+fn is_mark(c: Char) -> Bool {
+  unicode.category(c) is :nonspacing_mark | :spacing_mark | :enclosing_mark
 }
 
 // Consumes `keyword` if it's the next word.
