@@ -544,6 +544,38 @@ test "a source's lag has no commas" with scenarios {
   })
 }
 
+test "stores with the same formula each get the verdict for their own delay" with scenarios {
+  text = """
+    forecast 7 days ahead
+    source s0 delay 2 days
+    source s1 delay 22 days
+    source s2 delay 23 days
+    c0 = (((shift_months(monthly_total(s0), 2) + shift_months(monthly_total(s0), 3)) + shift_months(monthly_total(s0), 4)) / 3)
+    c1 = (((shift_months(monthly_total(s1), 2) + shift_months(monthly_total(s1), 3)) + shift_months(monthly_total(s1), 4)) / 3)
+    c2 = (((shift_months(monthly_total(s2), 2) + shift_months(monthly_total(s2), 3)) + shift_months(monthly_total(s2), 4)) / 3)
+    input c0, c1, c2
+    """
+  expected = """
+    ok    c0
+    ok    c1
+
+    LEAK  c2, on under 1% of forecast days
+          The forecast made on 2027-02-22 for 2027-03-01 can't have it until 2027-02-23:
+            line 7: c2 = (((shift_months(monthly_total(s2), 2) + shift_months(monthly_total(s2), 3)) + shift_months(monthly_total(s2), 4)) / 3)
+              needed for 2027-03-01
+            line 4: source s2 delay 23 days
+              needed for 2026-11-01 to 2027-01-31
+              but that isn't all published until 2027-02-23
+          Smallest extra lag: 1 day, as in shift(c2, 1)
+
+    1 leak in 3 inputs.
+
+    """
+  with_file(text, () => {
+    expect run_command("check f") == CommandResult { exit_code: 1, stdout: expected }
+  })
+}
+
 test "Hindi and Thai names, and a separate accent, are printed as they were typed" with scenarios {
   text = """
     forecast 7 days ahead

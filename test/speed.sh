@@ -1,0 +1,54 @@
+#!/bin/sh
+# Tests that the built program, $PROGRAM, checks large files in seconds.
+set -eu
+status=0
+
+complain() {
+  echo "$file: $1"
+  status=1
+}
+
+# Takes a file, a limit in seconds and the exit code to expect, and saves the report in out. The
+# limit is on processor time, which a busy machine doesn't add to.
+check_within() {
+  file=$1
+  code=0
+  (ulimit -t "$2"; exec "$PROGRAM" check "$file" > out) || code=$?
+  [ "$code" = "$3" ] || complain "expected exit code $3 within $2 seconds, but got $code"
+}
+
+expect_lines() {
+  [ "$(grep -c -- "$2" out)" = "$1" ] || complain "expected $1 lines with '$2'"
+}
+
+# 1,000 stores, each with the average of a term, in which X stands for the store and K for each of
+# a sequence of numbers. Every 200th store has the delay that's given.
+averages() {
+  awk -v term="$1" -v numbers="$(seq -s ' ' $2)" -v delay="$3" 'BEGIN {
+    print "forecast 7 days ahead"
+    count = split(numbers, ks)
+    for (at = 1; at <= count; at++) { part = term; gsub("K", ks[at], part); sum = sum " + " part }
+    for (i = 0; i < 1000; i++) {
+      own = substr(sum, 4)
+      gsub("X", "s" i, own)
+      print "source s" i " delay " (i % 200 ? 2 : delay) " days"
+      print "c" i " = (" own ") / " count "\ninput c" i
+    }
+  }'
+}
+
+# Checks those averages when they all pass, and when five of the stores are late.
+check_averages() {
+  averages "$2" "$3" 2 > "$1"
+  check_within "$1" 15 0
+  expect_lines 1000 '^ok'
+  averages "$2" "$3" 40 > "$1_late"
+  check_within "$1_late" 15 1
+  expect_lines 995 '^ok'
+}
+
+check_averages three_years 'shift_months(monthly_total(X), K)' '2 37'
+check_averages one_year 'shift_months(monthly_total(X), K)' '2 13'
+check_averages weekdays 'shift(X, K)' '14 7 371'
+
+exit $status
