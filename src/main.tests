@@ -576,6 +576,49 @@ test "stores with the same formula each get the verdict for their own delay" wit
   })
 }
 
+test "stores that share a total each get the lag for their own source" with scenarios {
+  text = """
+    forecast 7 days ahead
+    source s0 delay 2 days
+    source s1 delay 3 days
+    total = (rolling_mean(s0, 28) + rolling_mean(s1, 29))
+    base = (shift_months(monthly_total(total), 2) + shift_months(monthly_total(total), 3))
+    spare = shift_months(monthly_total(total), 0)
+    c0 = (shift(s0, 7) / base)
+    c1 = (shift(s1, 7) / base)
+    input c0, c1
+    """
+  expected = """
+    LEAK  c0, on every forecast day
+          The forecast made on 2027-01-01 for 2027-01-08 can't have it until 2027-01-03:
+            line 7: c0 = (shift(s0, 7) / base)
+              needed for 2027-01-08
+            line 2: source s0 delay 2 days
+              needed for 2026-09-04 to 2026-11-30, 2027-01-01
+              but that isn't all published until 2027-01-03
+          Smallest extra lag: 2 days, as in shift(c0, 2)
+          Or lag one source: put shift(s0, 2) in place of s0
+
+    LEAK  c1, on every forecast day
+          The forecast made on 2027-01-01 for 2027-01-08 can't have it until 2027-01-04:
+            line 8: c1 = (shift(s1, 7) / base)
+              needed for 2027-01-08
+            line 3: source s1 delay 3 days
+              needed for 2026-09-03 to 2026-11-30, 2027-01-01
+              but that isn't all published until 2027-01-04
+          Smallest extra lag: 3 days, as in shift(c1, 3)
+          Or lag one source: put shift(s1, 3) in place of s1
+
+    Not checked, since no input uses them: spare
+
+    2 leaks in 2 inputs.
+
+    """
+  with_file(text, () => {
+    expect run_command("check f") == CommandResult { exit_code: 1, stdout: expected }
+  })
+}
+
 test "Hindi and Thai names, and a separate accent, are printed as they were typed" with scenarios {
   text = """
     forecast 7 days ahead

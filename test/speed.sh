@@ -51,4 +51,20 @@ check_averages three_years 'shift_months(monthly_total(X), K)' '2 37'
 check_averages one_year 'shift_months(monthly_total(X), K)' '2 13'
 check_averages weekdays 'shift(X, K)' '14 7 371'
 
+# 1,000 late stores, each divided by three years of a total that has a term for every store.
+check_chain() {
+  awk 'BEGIN {
+    print "forecast 7 days ahead"
+    for (i = 0; i < 1000; i++) { print "source s" i " delay 2 days"; sum = sum " + " '"$2"' }
+    print "total = " substr(sum, 4)
+    for (k = 2; k <= 37; k++) base = base " + shift_months(monthly_total(total), " k ")"
+    print "base = " substr(base, 4)
+    for (i = 0; i < 1000; i++) print "c" i " = shift(s" i ", 7) / base\ninput c" i
+  }' > "$1"
+  check_within "$1" 15 1
+  expect_lines 1000 'Or lag one source: put shift(\(s[0-9]*\), 2) in place of \1$'
+}
+
+check_chain windows '"rolling_mean(s" i ", " 28 + i ")"'
+
 exit $status
