@@ -661,6 +661,12 @@ test "a file that can't be read or understood gives 2, and no verdict" with scen
   })
 }
 
+test "a mistake is refused even in a column that no input uses" with scenarios {
+  with_file("{start}c0 = shift(sales, 9)\nc1 = shift(salse, 9)\ninput c0", () => {
+    expect run_command("check f") == refusal("f:5:12: salse isn't defined above this line")
+  })
+}
+
 test "a second --on is refused, however it's written" with scenarios {
   text = "{start}last_month = shift_months(monthly_total(sales), 1)\ninput last_month"
   command = each("check", "dates")

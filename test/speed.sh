@@ -67,4 +67,20 @@ check_chain() {
 
 check_chain windows '"rolling_mean(s" i ", " 28 + i ")"'
 
+# 10,000 columns, none of which is an input yet.
+catalog() {
+  awk 'BEGIN {
+    print "source sales delay 2 days\nsource p known in advance"
+    for (i = 0; i < 10000; i++)
+      printf "u%d = p * rolling_mean(shift(sales, %d), 28) / shift_months(monthly_total(sales), %d)\n", i, i % 9, 2 + i % 10
+  }'
+}
+
+{ catalog; printf 'forecast 7 days ahead\ninput u0\n'; } > one_input
+check_within one_input 3 1
+expect_lines 1 'put shift(sales, 9) in place of sales'
+expect_lines 1 '^Not checked, since no input uses them: u1, u2, .*, u9999$'
+"$PROGRAM" dates one_input --on 2027-03-01 > out
+expect_lines 10000 '^u[0-9]*: available on'
+
 exit $status
