@@ -578,3 +578,36 @@ fn leaks_after_pasting(text: Str, source: Str, lag: Int) -> Bool {
 
   verdicts.check(definitions.read(lines.join("\n")), none).has_leaks
 }
+
+test "columns that no input uses change no verdict or lag" (
+  world: World,
+  others: World,
+  picks: Picks,
+  nth: Nth,
+) {
+  set_time_limit(120s)
+  lines = world.text("on day {nth} of each month").lines()
+  spare = others.text().lines()[1..].map(with_spare_names)
+  var mixed = ""
+  for at in 0..max(lines.size, spare.size) {
+    mixed.add("{spare.get(at) else ""}\n{lines.get(at) else ""}\n")
+  }
+
+  // Blank lines keep the line numbers the same.
+  plain = lines.map(line => "\n{line}\n").join("")
+  inputs = input_line(world.inputs(picks))
+  expect checked_paragraphs(mixed + inputs) == checked_paragraphs(plain + inputs)
+}
+
+fn with_spare_names(line: Str) -> Text {
+  var renamed = copy line
+  for at in 0..=9 { renamed = renamed.replace("c{at}", "spare{at}") }
+  renamed
+}
+
+fn checked_paragraphs(text: Str) -> List<Text> {
+  report = verdicts.check(definitions.read(text), none).text
+  report.split_text("\n\n")
+    .filter(part => not part.starts_with("Not checked"))
+    .map(part => "{part}")
+}

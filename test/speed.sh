@@ -83,4 +83,27 @@ expect_lines 1 '^Not checked, since no input uses them: u1, u2, .*, u9999$'
 "$PROGRAM" dates one_input --on 2027-03-01 > out
 expect_lines 10000 '^u[0-9]*: available on'
 
+# However a formula is written, neither copying it for each store nor leaving columns unused may
+# multiply the time. Here the price is only just in time, so no forecast day can be skipped.
+check_copies() {
+  {
+    catalog
+    echo 'source price delay 1 day'
+    averages "$2" '2 37' 90 | sed '/^c/s/$/ * shift(price, 8)/'
+  } > "$1"
+  check_within "$1" 15 1
+  expect_lines 995 '^ok'
+  expect_lines 5 'Or lag one source'
+}
+
+check_copies shifts_inside 'shift_months(monthly_total(shift(X, K)), 2)'
+check_copies weights 'shift_months(month_to_date_mean(X), K) * K'
+check_copies weeks 'weekly_total(shift_months(X * p, K), ending Sunday)'
+check_copies shares 'shift(centered_mean(X, 5), 1K) / shift(sales, 1K)'
+check_copies peaks 'rolling_max(shift(X, 9), K)'
+
+# Nor may differences between stores that don't change when anything is available.
+check_chain shifted_windows '"rolling_mean(shift(s" i ", " i % 30 "), " 28 + i % 13 ")"'
+check_chain nested_windows '"rolling_max(month_to_date_sum(rolling_sum(s" i ", " 1 + i ")), 7) * " i'
+
 exit $status
