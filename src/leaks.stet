@@ -2,6 +2,7 @@
 part proofs/leaks
 
 import ./calendar { Day }
+import ./outline
 import ./schedule { Schedule }
 import ./timing { Known, Step, StepId, exists }
 
@@ -35,15 +36,16 @@ pub fn find(steps: [Step], inputs: [StepId], horizon: Size, days: [Day]) -> List
   claim result.size == inputs.size
   claim every at in 0..inputs.size { is_right(result[at], steps, inputs[at], horizon, days) }
 
+  short = outline.of(steps, inputs)
   var findings = List<Leak?>.filled(inputs.size, none)
   for done, today in days {
-    known = timing.known_on(steps, today)
+    known = timing.known_on(short.steps, today)
     for at, input in inputs {
       invariant every other in 0..at {
         is_right(findings[other], steps, inputs[other], horizon, days[..done + 1])
       }
 
-      lag = lag_needed(known[input], today + horizon)
+      lag = lag_needed(known[short.places[at]], today + horizon)
       finding = with_day(findings[at], today, lag)
       proof one_more_day(findings[at], finding, lag, steps, input, horizon, days, done)
       findings[at] = finding

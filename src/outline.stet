@@ -1,0 +1,87 @@
+// Boils steps down to the few that decide when some of them exist. A check goes over its steps for
+// each of 146,097 days, so it goes over an outline of them, and not over the whole file.
+import ./timing { Span, Step, StepId }
+
+// `places` has the step that stands for each of those that were asked for.
+pub data Outline { steps: List<Step>, places: List<StepId> }
+
+// Sources that come out on the same days become one, so stores with the same formula share all of
+// its steps. But a source that's `wanted` stays apart, so that it can be lagged by itself.
+pub fn of(steps: [Step], wanted: [StepId]) -> Outline {
+  // The second pass drops the steps that the first one found no use for.
+  rough = simplified(steps, wanted)
+  simplified(rough.steps, rough.places)
+}
+
+fn simplified(steps: [Step], wanted: [StepId]) -> Outline {
+  is_used = timing.used_by(steps, wanted)
+  apart = Set.of(wanted)
+  var draft = Draft {}, places = List<StepId>()
+  for id, step in steps {
+    place = if not is_used[id] {
+      timeless
+    } else if step is :source(_) and apart.has(id) {
+      draft.push(step)
+    } else {
+      draft.add(moved(step, places))
+    }
+
+    places.push(place)
+  }
+
+  Outline { steps: draft.steps, places: wanted.map(id => places[id]) }
+}
+
+// A step with its ingredients' places in the outline. A window only waits for its last day.
+fn moved(step: Step, places: [StepId]) -> Step {
+  match step {
+    :constant | :source(_) => step
+    :window(of, offsets) => :window(places[of], Span { ..offsets, first: offsets.last })
+    :months_ago(of, months) => :months_ago(places[of], months)
+    :whole(of, period) => :whole(places[of], period)
+    :to_date(of, period) => :to_date(places[of], period)
+    :combine(left, right) => :combine(places[left], places[right])
+  }
+}
+
+// The place of everything that's known in advance.
+const timeless: StepId = 0
+
+// `ids` has the place of each step that may stand for several.
+type Draft { steps: List<Step> = [:constant], ids: Map<Step, StepId> = Map() }
+
+fn Draft.add(edit self, step: Step) -> StepId {
+  if (stand_in(step, @steps) else @ids.get(step)) is some(id) { return id }
+  id = @push(step)
+  @ids[step] = id
+  id
+}
+
+fn Draft.push(edit self, step: Step) -> StepId {
+  @steps.push(step)
+  @steps.size - 1
+}
+
+// An earlier step whose values exist just when this one's do, if there plainly is one.
+fn stand_in(step: Step, earlier: [Step]) -> StepId? {
+  match step {
+    :constant | :source(:in_advance) => timeless
+    :source(_) | :whole(_, :month) => none
+    :window(of, offsets) if offsets.last == 0 => of
+    :window(of, _) | :months_ago(of, _) | :whole(of, _) => if of == timeless { of } else { none }
+    :to_date(of, _) => of
+    :combine(left, right) if comes_last(left, right, earlier) => left
+    :combine(left, right) => if comes_last(right, left, earlier) { right } else { none }
+  }
+}
+
+// Whether one step's value for a day plainly never exists before another's.
+fn comes_last(id: StepId, other: StepId, steps: [Step]) -> Bool {
+  id == other or other == timeless or match (steps[id], steps[other]) {
+    (:window(a, nearer), :window(b, further)) if a == b => further.last <= nearer.last
+    (:months_ago(a, nearer), :months_ago(b, further)) if a == b => nearer <= further
+    (_, :window(of, offsets)) => of == id and offsets.last <= 0
+    (_, :months_ago(of, months)) => of == id and months >= 0
+    else => false
+  }
+}
