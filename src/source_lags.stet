@@ -6,6 +6,7 @@ import ./calendar { Day }
 import ./definitions { Column, Definitions }
 import ./ingredients { Trace, draws_on, first_read, is_released, last_read }
 import ./leaks { Leak }
+import ./outline
 import ./route
 import ./timing { Step, StepId, are_sound, depends_on, exists, is_made_from }
 
@@ -116,19 +117,9 @@ pub fn find(file: Definitions, findings: [Leak?], days: [Day]) -> List<SourceLag
   }
 
   // A derivation is for one day. Other days can have other causes, or need a longer lag.
-  named = candidates_in(file, findings)
-  candidates = with_no_other_cause(file, named, days)
-  suspects = candidates.map(candidate => candidate.suspect)
-  lags = route.smallest_lags(file.steps, suspects, file.horizon, days)
-
-  prove every candidate in named {
-    candidates.has(candidate)
-      or is_right(none, file, candidate.suspect.input, findings[candidate.at], days)
-  } by {
-    if not candidates.has(candidate) {
-      is_past_mending(file, candidate, findings[candidate.at], days)
-    }
-  }
+  candidates = candidates_in(file, findings)
+  (steps, suspects) = outlined(file.steps, candidates.map(candidate => candidate.suspect))
+  lags = smallest_lags(steps, suspects, file.horizon, days)
 
   prove every at, input in file.inputs {
     if has_no_candidate(file, input.step, findings[at]) {
@@ -143,8 +134,7 @@ pub fn find(file: Definitions, findings: [Leak?], days: [Day]) -> List<SourceLag
         or any later in done..candidates.size { candidates[later].at == at }
     }
 
-    proof is_mended(file, candidate, findings[candidate.at], lags[done], days)
-    found[candidate.at] = SourceLag { source: candidate.source, lag: lags[done] }
+    found[candidate.at] = lags[done].map(lag => SourceLag { source: candidate.source, lag })
   }
 
   found
@@ -270,16 +260,28 @@ fn lag_on(trace: Trace, source: StepId, today: Day) -> Int {
   lag
 }
 
-fn with_no_other_cause(file: Definitions, candidates: [Candidate], days: [Day]) -> List<Candidate> {
-  proved require every candidate in candidates { candidate.is_within(file) }
-  claim result == candidates.filter(candidate => candidate.is_sole_cause(file, days))
-
-  suspects = candidates.map(candidate => candidate.suspect)
-  is_sole = blame.are_sole_causes(file.steps, suspects, file.horizon, days)
-  var kept = List<Candidate>()
-  for at, candidate in candidates {
-    if is_sole[at] { kept.push(candidate) }
+// An outline of the steps that the suspects need, and the suspects as they stand in it.
+fn outlined(steps: [Step], suspects: [Suspect]) -> (List<Step>, List<Suspect>) {
+  wanted = suspects.map(suspect => suspect.input) + suspects.map(suspect => suspect.source)
+  short = outline.of(steps, wanted)
+  var moved = List<Suspect>()
+  for at, suspect in suspects {
+    (input, source) = (short.places[at], short.places[suspects.size + at])
+    moved.push(Suspect { input, source, lag: suspect.lag })
   }
 
-  kept
+  (short.steps, moved)
+}
+
+// The smallest lag of each suspect's source that mends its input, or none if no lag does.
+fn smallest_lags(steps: [Step], suspects: [Suspect], horizon: Size, days: [Day]) -> List<Int?> {
+  var mendable = List<Int>()
+  for at, is_sole in blame.are_sole_causes(steps, suspects, horizon, days) {
+    if is_sole { mendable.push(at) }
+  }
+
+  lags = route.smallest_lags(steps, mendable.map(at => suspects[at]), horizon, days)
+  var found = List<Int?>.filled(suspects.size, none)
+  for done, at in mendable { found[at] = lags[done] }
+  found
 }
