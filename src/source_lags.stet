@@ -5,33 +5,13 @@ import ./blame { Suspect, exists_without }
 import ./calendar { Day }
 import ./definitions { Column, Definitions }
 import ./ingredients { Trace, draws_on, first_read, is_released, last_read }
+import ./lagged { exists_if_lagged }
 import ./leaks { Leak }
 import ./outline
 import ./route
 import ./timing { Step, StepId, are_sound, depends_on, exists, is_made_from }
 
 pub data SourceLag { source: Column, lag: Int }
-
-// Whether a step's value for `day` exists on `today`, once `shift(source, lag)` has been put in
-// place of every use of `source`.
-spec fn exists_if_lagged(
-  steps: [Step],
-  source: Int,
-  lag: Int,
-  id: Int,
-  day: Int,
-  today: Int,
-) -> Bool {
-  decreases max(id, 0)
-
-  if not 0 <= id < steps.size { return false }
-  if id == source { return exists(steps, source, day - lag, today) }
-  is_released(steps[id], day, today) and every of in 0..id {
-    every used in first_read(steps[id], day)..=last_read(steps[id], day) {
-      if is_made_from(steps[id], of) { exists_if_lagged(steps, source, lag, of, used, today) }
-    }
-  }
-}
 
 spec fn mends(file: Definitions, input: Int, source: Int, lag: Int, days: [Day]) -> Bool {
   every today in days {

@@ -101,32 +101,6 @@ spec fn has_both_parts(
     }
 }
 
-proof fn older_exists_if_lagged(
-  steps: [Step],
-  source: Int,
-  lag: Int,
-  id: Int,
-  older: Int,
-  newer: Int,
-  today: Int,
-) {
-  require older <= newer and exists_if_lagged(steps, source, lag, id, newer, today)
-  decreases max(id, 0)
-  claim exists_if_lagged(steps, source, lag, id, older, today)
-
-  timing.older_exists(steps, source, older - lag, newer - lag, today)
-  if id == source { return }
-  step = steps[id]
-  ingredients.older_needs_less(step, older, newer, today)
-  prove every of in 0..id {
-    every used in first_read(step, older)..=last_read(step, older) {
-      if is_made_from(step, of) { exists_if_lagged(steps, source, lag, of, used, today) }
-    }
-  } by {
-    older_exists_if_lagged(steps, source, lag, of, used, last_read(step, newer), today)
-  }
-}
-
 proof fn parts_decide(steps: [Step], source: Int, lag: Int, id: Int, day: Int, today: Int) {
   require are_sound(steps) and 0 <= id < steps.size
   decreases id
@@ -143,7 +117,7 @@ proof fn parts_decide(steps: [Step], source: Int, lag: Int, id: Int, day: Int, t
       }
     }
   } by {
-    older_exists_if_lagged(steps, source, lag, of, used, newest, today)
+    lagged.older_exists_if_lagged(steps, source, lag, of, used, newest, today)
   }
 
   match step {
@@ -204,21 +178,5 @@ proof fn is_past_mending(file: Definitions, candidate: Candidate, finding: Leak?
     not mends(file, candidate.suspect.input, candidate.suspect.source, lag, days)
   } by {
     mends_by_parts(file, candidate, lag, days)
-  }
-}
-
-// With no lag, `exists_if_lagged` is the rule that every verdict comes from.
-pub proof fn no_lag_changes_nothing(steps: [Step], source: Int, id: Int, day: Int, today: Int) {
-  require are_sound(steps)
-  decreases max(id, 0)
-  claim exists_if_lagged(steps, source, 0, id, day, today) == exists(steps, id, day, today)
-
-  if id == source or not 0 <= id < steps.size { return }
-  prove every of in 0..id {
-    every used in first_read(steps[id], day)..=last_read(steps[id], day) {
-      exists_if_lagged(steps, source, 0, of, used, today) == exists(steps, of, used, today)
-    }
-  } by {
-    no_lag_changes_nothing(steps, source, of, used, today)
   }
 }

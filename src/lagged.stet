@@ -1,0 +1,66 @@
+// When values exist if one of the sources is lagged.
+import ./ingredients { first_read, is_released, last_read }
+import ./timing { Step, are_sound, exists, is_made_from }
+
+// Whether a step's value for `day` exists on `today`, once `shift(source, lag)` has been put in
+// place of every use of `source`.
+pub spec fn exists_if_lagged(
+  steps: [Step],
+  source: Int,
+  lag: Int,
+  id: Int,
+  day: Int,
+  today: Int,
+) -> Bool {
+  decreases max(id, 0)
+
+  if not 0 <= id < steps.size { return false }
+  if id == source { return exists(steps, source, day - lag, today) }
+  is_released(steps[id], day, today) and every of in 0..id {
+    every used in first_read(steps[id], day)..=last_read(steps[id], day) {
+      if is_made_from(steps[id], of) { exists_if_lagged(steps, source, lag, of, used, today) }
+    }
+  }
+}
+
+pub proof fn older_exists_if_lagged(
+  steps: [Step],
+  source: Int,
+  lag: Int,
+  id: Int,
+  older: Int,
+  newer: Int,
+  today: Int,
+) {
+  require older <= newer and exists_if_lagged(steps, source, lag, id, newer, today)
+  decreases max(id, 0)
+  claim exists_if_lagged(steps, source, lag, id, older, today)
+
+  timing.older_exists(steps, source, older - lag, newer - lag, today)
+  if id == source { return }
+  step = steps[id]
+  ingredients.older_needs_less(step, older, newer, today)
+  prove every of in 0..id {
+    every used in first_read(step, older)..=last_read(step, older) {
+      if is_made_from(step, of) { exists_if_lagged(steps, source, lag, of, used, today) }
+    }
+  } by {
+    older_exists_if_lagged(steps, source, lag, of, used, last_read(step, newer), today)
+  }
+}
+
+// With no lag, `exists_if_lagged` is the rule that every verdict comes from.
+pub proof fn no_lag_changes_nothing(steps: [Step], source: Int, id: Int, day: Int, today: Int) {
+  require are_sound(steps)
+  decreases max(id, 0)
+  claim exists_if_lagged(steps, source, 0, id, day, today) == exists(steps, id, day, today)
+
+  if id == source or not 0 <= id < steps.size { return }
+  prove every of in 0..id {
+    every used in first_read(steps[id], day)..=last_read(steps[id], day) {
+      exists_if_lagged(steps, source, 0, of, used, today) == exists(steps, of, used, today)
+    }
+  } by {
+    no_lag_changes_nothing(steps, source, of, used, today)
+  }
+}
