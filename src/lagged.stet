@@ -64,3 +64,47 @@ pub proof fn no_lag_changes_nothing(steps: [Step], source: Int, id: Int, day: In
     no_lag_changes_nothing(steps, source, of, used, today)
   }
 }
+
+// Whether a step has all that it waits for, going by the last day that it reads.
+pub spec fn is_ready(
+  steps: [Step],
+  source: Int,
+  lag: Int,
+  step: Step,
+  day: Int,
+  today: Int,
+) -> Bool {
+  is_released(step, day, today) and match step {
+    :constant | :source(_) => true
+    :window(of, _) | :months_ago(of, _) | :whole(of, _) | :to_date(of, _) =>
+      exists_if_lagged(steps, source, lag, of, last_read(step, day), today)
+    :combine(left, right) => exists_if_lagged(steps, source, lag, left, day, today)
+      and exists_if_lagged(steps, source, lag, right, day, today)
+  }
+}
+
+pub proof fn last_read_decides(
+  steps: [Step],
+  source: Int,
+  lag: Int,
+  id: Int,
+  day: Int,
+  today: Int,
+) {
+  require are_sound(steps) and 0 <= id < steps.size
+  claim if id != source {
+    exists_if_lagged(steps, source, lag, id, day, today)
+      == is_ready(steps, source, lag, steps[id], day, today)
+  }
+
+  newest = last_read(steps[id], day)
+  prove every of in 0..id {
+    every used in first_read(steps[id], day)..=newest {
+      if exists_if_lagged(steps, source, lag, of, newest, today) {
+        exists_if_lagged(steps, source, lag, of, used, today)
+      }
+    }
+  } by {
+    older_exists_if_lagged(steps, source, lag, of, used, newest, today)
+  }
+}

@@ -33,6 +33,7 @@ pub spec fn is_right(finding: Leak?, steps: [Step], input: Int, horizon: Int, da
 
 // Returns each input's leak, or none if it's safe on all of the forecast days.
 pub fn find(steps: [Step], inputs: [StepId], horizon: Size, days: [Day]) -> List<Leak?> {
+  proved require timing.are_sound(steps)
   claim result.size == inputs.size
   claim every at in 0..inputs.size { is_right(result[at], steps, inputs[at], horizon, days) }
 

@@ -1,23 +1,79 @@
 // Boils steps down to the few that decide when some of them exist. A check goes over its steps for
 // each of 146,097 days, so it goes over an outline of them, and not over the whole file.
-import ./timing { Span, Step, StepId }
+part proofs/outline
+
+import ./blame { is_made_before }
+import ./calendar { Day }
+import ./ingredients { last_read }
+import ./lagged { exists_if_lagged }
+import ./timing { Span, Step, StepId, are_sound, depends_on, exists, is_made_from }
 
 // `places` has the step that stands for each of those that were asked for.
 pub data Outline { steps: List<Step>, places: List<StepId> }
 
+// Whether a step's place in an outline has values on just the days that the step does. An i128
+// holds any day plus any horizon or lag.
+pub spec fn are_alike(short: [Step], place: Int, steps: [Step], id: Int) -> Bool {
+  0 <= place < short.size and every day: i128, today: Day {
+    exists(short, place, day, today) == exists(steps, id, day, today)
+  }
+}
+
+// The same, however far a source is lagged. `twin` is that source's place.
+pub spec fn lag_alike(
+  short: [Step],
+  twin: Int,
+  place: Int,
+  steps: [Step],
+  source: Int,
+  id: Int,
+) -> Bool {
+  short.get(twin) is some(:source(_))
+    and (depends_on(short, place, twin) or not depends_on(steps, id, source))
+    and every lag: i128, day: i128, today: Day {
+      exists_if_lagged(short, twin, lag, place, day, today)
+        == exists_if_lagged(steps, source, lag, id, day, today)
+    }
+}
+
+pub spec fn Outline.stands_for(self, steps: [Step], wanted: [StepId]) -> Bool {
+  are_sound(@steps)
+    and @places.size == wanted.size
+    and every at, id in wanted { are_alike(@steps, @places[at], steps, id) }
+    and every other, source in wanted, at, id in wanted {
+      if steps.get(source) is some(:source(_)) {
+        lag_alike(@steps, @places[other], @places[at], steps, source, id)
+      }
+    }
+}
+
 // Sources that come out on the same days become one, so stores with the same formula share all of
 // its steps. But a source that's `wanted` stays apart, so that it can be lagged by itself.
 pub fn of(steps: [Step], wanted: [StepId]) -> Outline {
+  proved require are_sound(steps)
+  claim result.stands_for(steps, wanted)
+
   // The second pass drops the steps that the first one found no use for.
   rough = simplified(steps, wanted)
   simplified(rough.steps, rough.places)
 }
 
 fn simplified(steps: [Step], wanted: [StepId]) -> Outline {
+  proved require are_sound(steps)
+  claim result.stands_for(steps, wanted)
+
   is_used = timing.used_by(steps, wanted)
   apart = Set.of(wanted)
   var draft = Draft {}, places = List<StepId>()
   for id, step in steps {
+    invariant places.size == id and are_placed(places, draft.steps, steps, is_used)
+    invariant every source in 0..id {
+      if is_used[source] and steps[source] is :source(_) and apart.has(source) {
+        is_apart(places, draft.steps, steps, source)
+          and draft.ids.get(steps[source]) != places[source]
+      }
+    }
+
     place = if not is_used[id] {
       timeless
     } else if step is :source(_) and apart.has(id) {
@@ -27,6 +83,18 @@ fn simplified(steps: [Step], wanted: [StepId]) -> Outline {
     }
 
     places.push(place)
+  }
+
+  prove every id in wanted { are_alike(draft.steps, places[id], steps, id) } by {
+    timing_is_kept(places, draft.steps, steps, is_used, id)
+  }
+
+  prove every source in wanted, id in wanted {
+    if steps[source] is :source(_) {
+      lag_alike(draft.steps, places[source], places[id], steps, source, id)
+    }
+  } by {
+    lags_are_kept(places, draft.steps, steps, is_used, source, id)
   }
 
   Outline { steps: draft.steps, places: wanted.map(id => places[id]) }
@@ -49,8 +117,13 @@ const timeless: StepId = 0
 
 // `ids` has the place of each step that may stand for several.
 type Draft { steps: List<Step> = [:constant], ids: Map<Step, StepId> = Map() }
+  claim are_sound(@steps) and @steps.get(timeless) is some(:constant)
+  claim every step, id in @ids { @steps.get(id) == step }
 
 fn Draft.add(edit self, step: Step) -> StepId {
+  proved require is_made_before(step, @steps.size)
+  claim (old @steps).is_prefix_of(@steps) and is_at(@steps, result, step)
+
   if (stand_in(step, @steps) else @ids.get(step)) is some(id) { return id }
   id = @push(step)
   @ids[step] = id
@@ -58,6 +131,8 @@ fn Draft.add(edit self, step: Step) -> StepId {
 }
 
 fn Draft.push(edit self, step: Step) -> StepId {
+  proved require is_made_before(step, @steps.size)
+
   @steps.push(step)
   @steps.size - 1
 }

@@ -114,6 +114,15 @@ pub fn find(file: Definitions, findings: [Leak?], days: [Day]) -> List<SourceLag
         or any later in done..candidates.size { candidates[later].at == at }
     }
 
+    proof answer_is_right(
+      lags[done],
+      steps,
+      suspects[done],
+      file,
+      candidate,
+      findings[candidate.at],
+      days,
+    )
     found[candidate.at] = lags[done].map(lag => SourceLag { source: candidate.source, lag })
   }
 
@@ -242,10 +251,17 @@ fn lag_on(trace: Trace, source: StepId, today: Day) -> Int {
 
 // An outline of the steps that the suspects need, and the suspects as they stand in it.
 fn outlined(steps: [Step], suspects: [Suspect]) -> (List<Step>, List<Suspect>) {
+  proved require can_search(steps, suspects)
+  claim can_search(result.0, result.1) and result.1.size == suspects.size
+  claim every at, suspect in suspects { stands_for(result.0, result.1[at], steps, suspect) }
+
   wanted = suspects.map(suspect => suspect.input) + suspects.map(suspect => suspect.source)
   short = outline.of(steps, wanted)
   var moved = List<Suspect>()
   for at, suspect in suspects {
+    invariant moved.size == at
+      and every done in 0..at { stands_for(short.steps, moved[done], steps, suspects[done]) }
+
     (input, source) = (short.places[at], short.places[suspects.size + at])
     moved.push(Suspect { input, source, lag: suspect.lag })
   }
@@ -255,13 +271,32 @@ fn outlined(steps: [Step], suspects: [Suspect]) -> (List<Step>, List<Suspect>) {
 
 // The smallest lag of each suspect's source that mends its input, or none if no lag does.
 fn smallest_lags(steps: [Step], suspects: [Suspect], horizon: Size, days: [Day]) -> List<Int?> {
+  proved require can_search(steps, suspects)
+  claim result.size == suspects.size
+  claim every at, suspect in suspects { is_answer(result[at], steps, suspect, horizon, days) }
+
+  is_sole = blame.are_sole_causes(steps, suspects, horizon, days)
   var mendable = List<Int>()
-  for at, is_sole in blame.are_sole_causes(steps, suspects, horizon, days) {
-    if is_sole { mendable.push(at) }
+  for at in 0..suspects.size {
+    invariant every done in 0..at {
+      if is_sole[done] { mendable.has(done) }
+    }
+
+    invariant every done in mendable { 0 <= done < at and is_sole[done] }
+
+    if is_sole[at] { mendable.push(at) }
   }
 
   lags = route.smallest_lags(steps, mendable.map(at => suspects[at]), horizon, days)
   var found = List<Int?>.filled(suspects.size, none)
-  for done, at in mendable { found[at] = lags[done] }
+  for done, at in mendable {
+    invariant found.size == suspects.size and every other, suspect in suspects {
+      is_answer(found[other], steps, suspect, horizon, days)
+        or any later in done..mendable.size { mendable[later] == other }
+    }
+
+    found[at] = lags[done]
+  }
+
   found
 }

@@ -18,8 +18,26 @@ spec fn Candidate.is_shown(self, file: Definitions, today: Int) -> Bool {
     and not exists_if_lagged(file.steps, source, lag - 1, input, today + file.horizon, today)
 }
 
-spec fn Candidate.is_sole_cause(self, file: Definitions, days: [Day]) -> Bool {
-  every today in days { @suspect.is_sole_cause(file.steps, file.horizon, today) }
+spec fn can_search(steps: [Step], suspects: [Suspect]) -> Bool {
+  are_sound(steps) and every suspect in suspects {
+    suspect.is_within(steps) and depends_on(steps, suspect.input, suspect.source)
+  }
+}
+
+// Whether `twin` is a suspect as it stands in an outline.
+spec fn stands_for(short: [Step], twin: Suspect, steps: [Step], suspect: Suspect) -> Bool {
+  twin.lag == suspect.lag
+    and outline.lag_alike(short, twin.source, twin.input, steps, suspect.source, suspect.input)
+}
+
+spec fn is_sole_cause(steps: [Step], suspect: Suspect, horizon: Int, days: [Day]) -> Bool {
+  every today in days { suspect.is_sole_cause(steps, horizon, today) }
+}
+
+spec fn is_answer(found: Int?, steps: [Step], suspect: Suspect, horizon: Int, days: [Day]) -> Bool {
+  lag = found else return not is_sole_cause(steps, suspect, horizon, days)
+  is_sole_cause(steps, suspect, horizon, days)
+    and route.is_smallest(steps, suspect, lag, horizon, days)
 }
 
 spec fn has_no_candidate(file: Definitions, input: Int, finding: Leak?) -> Bool {
@@ -110,16 +128,7 @@ proof fn parts_decide(steps: [Step], source: Int, lag: Int, id: Int, day: Int, t
   if id == source { return }
   step = steps[id]
   newest = last_read(step, day)
-  prove every of in 0..id {
-    every used in first_read(step, day)..=newest {
-      if exists_if_lagged(steps, source, lag, of, newest, today) {
-        exists_if_lagged(steps, source, lag, of, used, today)
-      }
-    }
-  } by {
-    lagged.older_exists_if_lagged(steps, source, lag, of, used, newest, today)
-  }
-
+  lagged.last_read_decides(steps, source, lag, id, day, today)
   match step {
     :constant | :source(_) => {}
     :window(of, _) | :months_ago(of, _) | :whole(of, _) | :to_date(of, _) => {
@@ -132,51 +141,69 @@ proof fn parts_decide(steps: [Step], source: Int, lag: Int, id: Int, day: Int, t
   }
 }
 
-proof fn mends_by_parts(file: Definitions, candidate: Candidate, lag: Int, days: [Day]) {
-  require candidate.is_within(file)
-
+proof fn mends_by_parts(
+  short: [Step],
+  twin: Suspect,
+  file: Definitions,
+  candidate: Candidate,
+  lag: i128,
+  days: [Day],
+) {
   spec suspect = candidate.suspect
+
+  require candidate.is_within(file)
+    and are_sound(short)
+    and stands_for(short, twin, file.steps, suspect)
+  require every day in days { Int.min_value() <= day <= Int.max_value() }
+
   claim mends(file, suspect.input, suspect.source, lag, days)
-    == (candidate.is_sole_cause(file, days) and every today in days {
-      route.is_enough(file.steps, suspect, lag, file.horizon, today)
-    })
+    == (is_sole_cause(short, twin, file.horizon, days)
+      and every today in days { route.is_enough(short, twin, lag, file.horizon, today) })
 
   prove every today in days {
     exists_if_lagged(file.steps, suspect.source, lag, suspect.input, today + file.horizon, today)
-      == (suspect.is_sole_cause(file.steps, file.horizon, today)
-        and route.is_enough(file.steps, suspect, lag, file.horizon, today))
+      == (twin.is_sole_cause(short, file.horizon, today)
+        and route.is_enough(short, twin, lag, file.horizon, today))
   } by {
-    parts_decide(file.steps, suspect.source, lag, suspect.input, today + file.horizon, today)
+    parts_decide(short, twin.source, lag, twin.input, today + file.horizon, today)
   }
 }
 
-proof fn is_mended(file: Definitions, candidate: Candidate, finding: Leak?, lag: Int, days: [Day]) {
-  require candidate.is_within(file) and candidate.is_sole_cause(file, days)
+// What's found in the outline is right for the file.
+proof fn answer_is_right(
+  found: Int?,
+  short: [Step],
+  twin: Suspect,
+  file: Definitions,
+  candidate: Candidate,
+  finding: Leak?,
+  days: [Day],
+) {
+  spec suspect = candidate.suspect
+
+  require candidate.is_within(file)
+    and are_sound(short)
+    and stands_for(short, twin, file.steps, suspect)
+  require every day in days { Int.min_value() <= day <= Int.max_value() }
   require finding is some(leak)
     and days.has(leak.worst_day)
     and candidate.is_shown(file, leak.worst_day)
-  require route.is_smallest(file.steps, candidate.suspect, lag, file.horizon, days)
-    and lag <= Int.max_value()
+  require is_answer(found, short, twin, file.horizon, days) and (found else 0) <= Int.max_value()
+
   claim is_right(
-    SourceLag { source: candidate.source, lag },
+    found.map(lag => SourceLag { source: candidate.source, lag }),
     file,
-    candidate.suspect.input,
+    suspect.input,
     finding,
     days,
   )
 
-  mends_by_parts(file, candidate, lag, days)
-  mends_by_parts(file, candidate, lag - 1, days)
-}
-
-proof fn is_past_mending(file: Definitions, candidate: Candidate, finding: Leak?, days: [Day]) {
-  require candidate.is_within(file) and not candidate.is_sole_cause(file, days)
-  require finding is some(leak) and candidate.is_shown(file, leak.worst_day)
-  claim is_right(none, file, candidate.suspect.input, finding, days)
-
-  prove every lag: Int {
-    not mends(file, candidate.suspect.input, candidate.suspect.source, lag, days)
-  } by {
-    mends_by_parts(file, candidate, lag, days)
+  if found is some(lag) {
+    mends_by_parts(short, twin, file, candidate, lag, days)
+    mends_by_parts(short, twin, file, candidate, lag - 1, days)
+  } else {
+    prove every lag: Int { not mends(file, suspect.input, suspect.source, lag, days) } by {
+      mends_by_parts(short, twin, file, candidate, lag, days)
+    }
   }
 }
