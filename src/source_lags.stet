@@ -101,12 +101,6 @@ pub fn find(file: Definitions, findings: [Leak?], days: [Day]) -> List<SourceLag
   (steps, suspects) = outlined(file.steps, candidates.map(candidate => candidate.suspect))
   lags = smallest_lags(steps, suspects, file.horizon, days)
 
-  prove every at, input in file.inputs {
-    if has_no_candidate(file, input.step, findings[at]) {
-      is_right(none, file, input.step, findings[at], days)
-    }
-  }
-
   var found = List<SourceLag?>.filled(file.inputs.size, none)
   for done, candidate in candidates {
     invariant found.size == file.inputs.size and every at, input in file.inputs {

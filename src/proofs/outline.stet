@@ -56,7 +56,6 @@ proof fn last_decides(
 
   claim if depends_on(draft, other, source) { depends_on(draft, id, source) }
 
-  lagged.last_read_decides(draft, source, lag, id, day, today)
   lagged.last_read_decides(draft, source, lag, other, day, today)
   if id == other or other == timeless { return }
   if draft[other] is :months_ago(_, further) {
@@ -100,7 +99,6 @@ proof fn place_is_exact(
   }
 
   lagged.last_read_decides(draft, source, lag, place, day, today)
-  lagged.last_read_decides(draft, source, lag, timeless, last_read(step, day), today)
   if step is :combine(left, right) {
     if comes_last(left, right, draft) { last_decides(draft, source, lag, left, right, day, today) }
     if comes_last(right, left, draft) { last_decides(draft, source, lag, right, left, day, today) }
@@ -158,7 +156,6 @@ proof fn timing_is_kept(places: [StepId], draft: [Step], steps: [Step], is_used:
   } by {
     places_are_exact(places, draft, steps, is_used, no_source, 0, id, day, today)
     lagged.no_lag_changes_nothing(steps, no_source, id, day, today)
-    lagged.no_lag_changes_nothing(draft, no_source, places[id], day, today)
   }
 }
 
