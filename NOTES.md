@@ -1,10 +1,7 @@
 # Notes
 
 ## Open questions about the spec
-- Is the lag for one source meant to be its own smallest lag? In all of the ticket's cases it equals the
-  input's. But a shift inside a total or a `shift_months` can need more or fewer days than one outside,
-  and sometimes none is enough. Copying the input's lag would then break rule 4. So the source's lag is
-  worked out by itself, and the line is left out if there's none.
+None.
 
 ## Rules that must always hold
 1. An input that passes never uses anything that wasn't there on the day of the forecast, however many
@@ -23,6 +20,7 @@
 9. A lag is never suggested for a source that's known in advance, or one that the input doesn't draw on.
 10. Suggesting a lag for one source adds its line, and changes nothing else in a report or an exit code.
 11. No day that's given with `--on` is ever dropped in silence.
+12. Adding columns that no input uses never changes an input's verdict or either of its lags.
 
 ## Other rules
 - A monthly total waits for its own month to close, even over planned or lagged figures, and otherwise
@@ -47,10 +45,12 @@
   formula nests at most 200 deep, counting the formula itself.
 - A line ends with LF or CR LF. Any other kind of line break inside it is refused, even in a comment.
 - A monthly forecast or release whose day is past the end of a month falls on that month's last day.
-- `--on` takes any date, even one that isn't in the schedule.
+- `--on` takes any date, even one that isn't in the schedule. A second one is refused even if it has the
+  same date.
 - Without `--on`, a leak is shown on the first day from 2027-01-01 that needs all of its lag. Its share
   of forecast days is rounded down.
 - A derivation leaves out the columns that are there in time. Its "isn't all published until" gives the
   release day.
-- A source or a column that no input uses is named as not checked, and doesn't fail `check`.
+- A source or a column that no input uses is named as not checked, and doesn't fail `check`. A mistake
+  in one is still refused.
 - `dates` exits with 0 even if a column is too late.

@@ -191,6 +191,7 @@ The proofs are about runs that finish, and don't rule out a crash.
 - That the text means what the tables above say: finding its lines, words and numbers, what each
   statement adds, and which shift, window or total is recorded for each function.
 - That a correct file is accepted, and one with a mistake is refused with exit code 2.
+- That a second `--on` is refused.
 - Which dates fall on each weekday, for a forecast, a release or the end of a week.
 - Writing out dates, the sources under each column in `dates`, and how many days late a column is.
 - Writing out a derivation and a share of days. That includes the day that a derivation is shown for,
@@ -201,12 +202,30 @@ The whole text of both reports is compared with a slow model for one day at a ti
 with nested formulas, weeks, releases and several inputs. For a schedule's whole 400 years, `check` is
 compared on small generated files with monthly forecasts, on one file with each kind of schedule, and on
 one that mixes weeks, months and releases. A source's suggested shift is also pasted into generated
-files, which then have to pass.
+files, which then have to pass, and unused columns are mixed into them, which has to change no verdict or lag.
 
 Nothing checks that the definitions match the code that really builds your columns.
 
-`check` tries every forecast day in the calendar's 400-year cycle. For a daily forecast, 1,000 inputs
-with monthly totals take about 5 seconds, and 10,000 up to 100. With `--on`, 10,000 take a few seconds.
-3,000 inputs that each total a weekly source with its own release days take about 20 seconds.
-Suggesting a lag for one source goes over the days again, so 1,000 inputs that all get such a line
-take 4 to 12 seconds, or about 20 if each has a monthly total and another source with no day to spare.
+## Speed
+
+`check` tries every forecast day in the calendar's 400-year cycle. It first leaves out what can't change
+an answer: columns that no input uses, how far back windows reach, and all but the newest in a sum of one
+value's shifts. Stores with the same formula, whose sources come out on the same days, are worked out
+once. That's proved to change no verdict or lag. For a daily forecast:
+
+| File | About |
+|-|-|
+| 1,000 stores that each average 36 monthly totals or 52 weekdays, even if a few of them leak | 0.5 seconds |
+| The same, with a different delay for every store | 2 to 6 seconds |
+| 1,000 stores that divide by three years of one shared total, and each get "Or lag one source" | 2 to 5 seconds |
+| One input from a catalog of 10,000 columns | 0.05 seconds |
+| All 10,000 as inputs, each with a monthly total, a leak and "Or lag one source" | 20 seconds, or 4 with `--on` |
+| 3,000 inputs that each total a weekly source with its own release days | 7 seconds |
+
+A long formula that isn't a sum of one value's shifts, such as 52 terms like
+`shift(store, 14) * shift(price, 14)`, is only quick where stores share it. 1,000 of those take one to
+three minutes if every store has a different delay. They take 20 seconds or more if every store gets
+"Or lag one source", since each late source is then followed by itself.
+
+Each leak repeats its whole derivation, so time and memory grow with the report, even with `--on`:
+3,000 inputs that leak through one total of 3,000 sources print 1.3 GB, and use 4.5 GB.
