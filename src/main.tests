@@ -9,18 +9,29 @@ fn with_file(text: Str, scene: fn()) {
   scenarios.run(main, autostart: false, files: [("f", text)], scene)
 }
 
+// Runs one command, where the file `f` holds this text.
+fn run_on(text: Str, command: Str) -> CommandResult {
+  var outcome: CommandResult? = none
+  with_file(text, () => { outcome = run_command(command) })
+  outcome else panic("the command was run")
+}
+
+fn success(stdout: Str) -> CommandResult { CommandResult { exit_code: 0, stdout } }
+fn leak_report(stdout: Str) -> CommandResult { CommandResult { exit_code: 1, stdout } }
+
+fn refusal(message: Str) -> CommandResult {
+  CommandResult { exit_code: 2, stderr: "hindsight: {message}\n" }
+}
+
 test "inputs without hindsight pass" with scenarios {
-  with_file(
-    "{start}old_sales = shift(sales, 9)\nsoon = shift(promotions, -14)\ninput old_sales, soon",
-    () => {
-      expect run_command("check f")
-        == CommandResult { stdout: "ok    old_sales\nok    soon\n\n0 leaks in 2 inputs.\n" }
-    },
-  )
+  text = "{start}old_sales = shift(sales, 9)\nsoon = shift(promotions, -14)\ninput old_sales, soon"
+  expect run_on(text, "check f") == success("ok    old_sales\nok    soon\n\n0 leaks in 2 inputs.\n")
 }
 
 test "an input that secretly includes next week's sales is a leak" with scenarios {
-  expected = """
+  text =
+    "{start}smooth = centered_mean(sales, 15)\ntrend = shift(smooth, 9)\ninput trend, promotions"
+  expect run_on(text, "check f") == leak_report("""
     ok    promotions
 
     LEAK  trend, on every forecast day
@@ -36,30 +47,19 @@ test "an input that secretly includes next week's sales is a leak" with scenario
 
     1 leak in 2 inputs.
 
-    """
-  with_file(
-    "{start}smooth = centered_mean(sales, 15)\ntrend = shift(smooth, 9)\ninput trend, promotions",
-    () => {
-      expect run_command("check f") == CommandResult { exit_code: 1, stdout: expected }
-    },
-  )
+    """)
 }
 
 test "a column that no input uses is named, and isn't a leak" with scenarios {
-  expected = """
+  text = "{start}future = shift(sales, -1)\ncut = promotions / 100\nprice = 1 - cut\ninput price"
+  expect run_on(text, "check f") == success("""
     ok    price
 
     Not checked, since no input uses them: sales, future
 
     0 leaks in 1 input.
 
-    """
-  with_file(
-    "{start}future = shift(sales, -1)\ncut = promotions / 100\nprice = 1 - cut\ninput price",
-    () => {
-      expect run_command("check f") == CommandResult { stdout: expected }
-    },
-  )
+    """)
 }
 
 const last_month = """
@@ -75,10 +75,9 @@ test "last month's total is safe only if forecasts wait for it" with scenarios {
     ("on day 3 of each month", "LEAK  last_month, on every forecast day", "lag: 3 days"),
     ("on day 4 of each month", "ok    last_month", "0 leaks"),
   )
-  with_file("forecast 0 days ahead {schedule}\n{last_month}", () => {
-    report = run_command("check f").stdout
-    expect report.starts_with(verdict) and report.contains(lag)
-  })
+  text = "forecast 0 days ahead {schedule}\n{last_month}"
+  report = run_on(text, "check f").stdout
+  expect report.starts_with(verdict) and report.contains(lag)
 }
 
 test "a total waits for its source's delay, however the source gets into it" with scenarios {
@@ -106,9 +105,8 @@ test "README.md's ways round a month that's still open work" with scenarios {
     ("monthly_total(shift_months(sales, 12))", 1),
     ("shift_months(monthly_total(sales), 12)", 0),
   )
-  with_file("{start}source monthly_plan known in advance\nx = {formula}\ninput x", () => {
-    expect run_command("check f --on 2027-03-10").exit_code == exit_code
-  })
+  text = "{start}source monthly_plan known in advance\nx = {formula}\ninput x"
+  expect run_on(text, "check f --on 2027-03-10").exit_code == exit_code
 }
 
 test "one forecast day can be checked by itself" with scenarios {
@@ -116,9 +114,8 @@ test "one forecast day can be checked by itself" with scenarios {
     report = run_command("check f --on 2027-03-02").stdout
     expect report.starts_with("LEAK  last_month, on 2027-03-02\n")
     expect report.contains("Smallest extra lag: 2 days")
-    expect run_command("check f --on 2027-03-04") == CommandResult {
-      stdout: "ok    last_month\n\n0 leaks in 1 input, for the forecast made on 2027-03-04.\n",
-    }
+    expect run_command("check f --on 2027-03-04")
+      == success("ok    last_month\n\n0 leaks in 1 input, for the forecast made on 2027-03-04.\n")
 
     expect run_command("check f --on 2027-02-29").exit_code == 2
   })
@@ -156,7 +153,7 @@ test "a Thursday forecast only has the sales that were loaded on Tuesday" with s
     older = shift(sales, 11)
     input fresh, older
     """
-  expected = """
+  expect run_on(text, "check f") == leak_report("""
     ok    older
 
     LEAK  fresh, on every forecast day
@@ -170,10 +167,7 @@ test "a Thursday forecast only has the sales that were loaded on Tuesday" with s
 
     1 leak in 2 inputs.
 
-    """
-  with_file(text, () => {
-    expect run_command("check f") == CommandResult { exit_code: 1, stdout: expected }
-  })
+    """)
 }
 
 test "a release past the end of a month is on its last day" with scenarios {
@@ -185,7 +179,7 @@ test "a release past the end of a month is on its last day" with scenarios {
     last_prices = shift_months(prices, 1)
     input last_prices
     """
-  expected = """
+  expect run_on(text, "dates f --on 2028-02-29") == success("""
     The forecast made on 2028-02-29 is for 2028-02-29.
 
     prices: available on 2028-03-31, 31 days too late
@@ -200,10 +194,7 @@ test "a release past the end of a month is on its last day" with scenarios {
     last_prices: available on 2028-02-29, in time
       prices for 2028-01-01 to 2028-01-31
 
-    """
-  with_file(text, () => {
-    expect run_command("dates f --on 2028-02-29") == CommandResult { stdout: expected }
-  })
+    """)
 }
 
 test "a monthly forecast can fall before the weekly release that ends last month" with scenarios {
@@ -213,7 +204,7 @@ test "a monthly forecast can fall before the weekly release that ends last month
     last_month = shift_months(monthly_total(sales), 1)
     input last_month
     """
-  expected = """
+  expect run_on(text, "check f") == leak_report("""
     LEAK  last_month, on 28% of forecast days
           The forecast made on 2027-01-05 for 2027-01-05 can't have it until 2027-01-06:
             line 3: last_month = shift_months(monthly_total(sales), 1)
@@ -225,10 +216,7 @@ test "a monthly forecast can fall before the weekly release that ends last month
 
     1 leak in 1 input.
 
-    """
-  with_file(text, () => {
-    expect run_command("check f") == CommandResult { exit_code: 1, stdout: expected }
-  })
+    """)
 }
 
 test "this week's total of a plan passes, and last week's sales may not" with scenarios {
@@ -240,7 +228,7 @@ test "this week's total of a plan passes, and last week's sales may not" with sc
     last_week = shift(weekly_total(sales, ending Sunday), 14)
     input promo_days, last_week
     """
-  expected = """
+  expect run_on(text, "check f") == leak_report("""
     ok    promo_days
 
     LEAK  last_week, on every forecast day
@@ -254,10 +242,7 @@ test "this week's total of a plan passes, and last week's sales may not" with sc
 
     1 leak in 2 inputs.
 
-    """
-  with_file(text, () => {
-    expect run_command("check f") == CommandResult { exit_code: 1, stdout: expected }
-  })
+    """)
 }
 
 test "a weekday forecast misses some releases and some weekly figures" with scenarios {
@@ -269,7 +254,7 @@ test "a weekday forecast misses some releases and some weekly figures" with scen
     visits = shift(footfall, 7)
     input recent, visits
     """
-  expected = """
+  expect run_on(text, "check f") == leak_report("""
     LEAK  recent, on 40% of forecast days
           The forecast made on 2027-01-05 for 2027-01-06 can't have it until 2027-01-06:
             line 4: recent = shift(orders, 3)
@@ -290,10 +275,7 @@ test "a weekday forecast misses some releases and some weekly figures" with scen
 
     2 leaks in 2 inputs.
 
-    """
-  with_file(text, () => {
-    expect run_command("check f") == CommandResult { exit_code: 1, stdout: expected }
-  })
+    """)
 }
 
 test "dates follows weekly figures and totals" with scenarios {
@@ -309,7 +291,7 @@ test "dates follows weekly figures and totals" with scenarios {
     month_visits = monthly_total(footfall)
     input promo_days
     """
-  expected = """
+  expect run_on(text, "dates f --on 2027-03-03") == success("""
     The forecast made on 2027-03-03 is for 2027-03-10.
 
     sales: available on 2027-03-12, 9 days too late
@@ -336,10 +318,7 @@ test "dates follows weekly figures and totals" with scenarios {
     month_visits: available on 2027-04-06, 34 days too late
       footfall for 2027-02-28 to 2027-04-03
 
-    """
-  with_file(text, () => {
-    expect run_command("dates f --on 2027-03-03") == CommandResult { stdout: expected }
-  })
+    """)
 }
 
 test "only the sales have to move, and moving them passes" with scenarios {
@@ -351,7 +330,7 @@ test "only the sales have to move, and moving them passes" with scenarios {
     mended = shift(shift(sales, 2), 7) * promotions
     input uplift, mended
     """
-  expected = """
+  expect run_on(text, "check f") == leak_report("""
     ok    mended
 
     LEAK  uplift, on every forecast day
@@ -366,10 +345,7 @@ test "only the sales have to move, and moving them passes" with scenarios {
 
     1 leak in 2 inputs.
 
-    """
-  with_file(text, () => {
-    expect run_command("check f") == CommandResult { exit_code: 1, stdout: expected }
-  })
+    """)
 }
 
 test "a source is lagged through other columns, unless it's the input's only one" with scenarios {
@@ -382,7 +358,7 @@ test "a source is lagged through other columns, unless it's the input's only one
     demand = growth * weather
     input demand, growth
     """
-  expected = """
+  expect run_on(text, "check f") == leak_report("""
     LEAK  demand, on every forecast day
           The forecast made on 2027-01-07 for 2027-01-14 can't have it until 2027-01-12:
             line 6: demand = growth * weather
@@ -410,10 +386,7 @@ test "a source is lagged through other columns, unless it's the input's only one
 
     2 leaks in 2 inputs.
 
-    """
-  with_file(text, () => {
-    expect run_command("check f") == CommandResult { exit_code: 1, stdout: expected }
-  })
+    """)
 }
 
 test "a derivation that names two sources gets no suggestion" with scenarios {
@@ -427,7 +400,7 @@ test "a derivation that names two sources gets no suggestion" with scenarios {
     one = shift(net, 9) * promotions
     input both, one
     """
-  expected = """
+  expect run_on(text, "check f") == leak_report("""
     LEAK  both, on every forecast day
           The forecast made on 2027-01-01 for 2027-01-08 can't have it until 2027-01-06:
             line 6: both = shift(net, 7) * promotions
@@ -456,10 +429,7 @@ test "a derivation that names two sources gets no suggestion" with scenarios {
 
     2 leaks in 2 inputs.
 
-    """
-  with_file(text, () => {
-    expect run_command("check f") == CommandResult { exit_code: 1, stdout: expected }
-  })
+    """)
 }
 
 test "one source's lag is suggested for a single forecast day" with scenarios {
@@ -470,7 +440,7 @@ test "one source's lag is suggested for a single forecast day" with scenarios {
     per_visit = shift(sales, 14) / shift(footfall, 7)
     input per_visit
     """
-  expected = """
+  expect run_on(text, "check f --on 2027-03-03") == leak_report("""
     LEAK  per_visit, on 2027-03-03
           The forecast made on 2027-03-03 for 2027-03-10 can't have it until 2027-03-09:
             line 4: per_visit = shift(sales, 14) / shift(footfall, 7)
@@ -483,11 +453,7 @@ test "one source's lag is suggested for a single forecast day" with scenarios {
 
     1 leak in 1 input, for the forecast made on 2027-03-03.
 
-    """
-  with_file(text, () => {
-    expect run_command("check f --on 2027-03-03")
-      == CommandResult { exit_code: 1, stdout: expected }
-  })
+    """)
 }
 
 test "a monthly source is lagged for its worst day" with scenarios {
@@ -498,7 +464,7 @@ test "a monthly source is lagged for its worst day" with scenarios {
     real_price = list_price / shift(inflation, 30)
     input real_price
     """
-  expected = """
+  expect run_on(text, "check f") == leak_report("""
     LEAK  real_price, on 47% of forecast days
           The forecast made on 2027-06-14 for 2027-06-14 can't have it until 2027-06-15:
             line 4: real_price = list_price / shift(inflation, 30)
@@ -511,10 +477,7 @@ test "a monthly source is lagged for its worst day" with scenarios {
 
     1 leak in 1 input.
 
-    """
-  with_file(text, () => {
-    expect run_command("check f") == CommandResult { exit_code: 1, stdout: expected }
-  })
+    """)
 }
 
 test "a source's lag has no commas" with scenarios {
@@ -525,7 +488,7 @@ test "a source's lag has no commas" with scenarios {
     per_store = sales / stores
     input per_store
     """
-  expected = """
+  expect run_on(text, "check f") == leak_report("""
     LEAK  per_store, on every forecast day
           The forecast made on 2027-01-01 for 2029-12-31 can't have it until 2030-01-02:
             line 4: per_store = sales / stores
@@ -538,10 +501,7 @@ test "a source's lag has no commas" with scenarios {
 
     1 leak in 1 input.
 
-    """
-  with_file(text, () => {
-    expect run_command("check f") == CommandResult { exit_code: 1, stdout: expected }
-  })
+    """)
 }
 
 test "stores with the same formula each get the verdict for their own delay" with scenarios {
@@ -555,7 +515,7 @@ test "stores with the same formula each get the verdict for their own delay" wit
     c2 = (((shift_months(monthly_total(s2), 2) + shift_months(monthly_total(s2), 3)) + shift_months(monthly_total(s2), 4)) / 3)
     input c0, c1, c2
     """
-  expected = """
+  expect run_on(text, "check f") == leak_report("""
     ok    c0
     ok    c1
 
@@ -570,10 +530,7 @@ test "stores with the same formula each get the verdict for their own delay" wit
 
     1 leak in 3 inputs.
 
-    """
-  with_file(text, () => {
-    expect run_command("check f") == CommandResult { exit_code: 1, stdout: expected }
-  })
+    """)
 }
 
 test "stores that share a total each get the lag for their own source" with scenarios {
@@ -588,7 +545,7 @@ test "stores that share a total each get the lag for their own source" with scen
     c1 = (shift(s1, 7) / base)
     input c0, c1
     """
-  expected = """
+  expect run_on(text, "check f") == leak_report("""
     LEAK  c0, on every forecast day
           The forecast made on 2027-01-01 for 2027-01-08 can't have it until 2027-01-03:
             line 7: c0 = (shift(s0, 7) / base)
@@ -613,10 +570,7 @@ test "stores that share a total each get the lag for their own source" with scen
 
     2 leaks in 2 inputs.
 
-    """
-  with_file(text, () => {
-    expect run_command("check f") == CommandResult { exit_code: 1, stdout: expected }
-  })
+    """)
 }
 
 test "Hindi and Thai names, and a separate accent, are printed as they were typed" with scenarios {
@@ -627,7 +581,7 @@ test "Hindi and Thai names, and a separate accent, are printed as they were type
     cafe\u{301} = (shift(बिक्री, 7) * สินค้า)
     input cafe\u{301}, สินค้า
     """
-  expected = """
+  expect run_on(text, "check f") == leak_report("""
     ok    สินค้า
 
     LEAK  cafe\u{301}, on every forecast day
@@ -642,14 +596,7 @@ test "Hindi and Thai names, and a separate accent, are printed as they were type
 
     1 leak in 2 inputs.
 
-    """
-  with_file(text, () => {
-    expect run_command("check f") == CommandResult { exit_code: 1, stdout: expected }
-  })
-}
-
-fn refusal(message: Str) -> CommandResult {
-  CommandResult { exit_code: 2, stderr: "hindsight: {message}\n" }
+    """)
 }
 
 test "a file that can't be read or understood gives 2, and no verdict" with scenarios {
@@ -662,9 +609,8 @@ test "a file that can't be read or understood gives 2, and no verdict" with scen
 }
 
 test "a mistake is refused even in a column that no input uses" with scenarios {
-  with_file("{start}c0 = shift(sales, 9)\nc1 = shift(salse, 9)\ninput c0", () => {
-    expect run_command("check f") == refusal("f:5:12: salse isn't defined above this line")
-  })
+  text = "{start}c0 = shift(sales, 9)\nc1 = shift(salse, 9)\ninput c0"
+  expect run_on(text, "check f") == refusal("f:5:12: salse isn't defined above this line")
 }
 
 test "a second --on is refused, however it's written" with scenarios {
@@ -682,34 +628,27 @@ test "a second --on is refused, however it's written" with scenarios {
 
 test "a source that's known in advance can't be released" with scenarios {
   text = "forecast 7 days ahead\nsource promotions known in advance released every Monday\ninput promotions\n"
-  with_file(text, () => {
-    expect run_command("check f")
-      == refusal("f:2:36: a source that's known in advance can't have release days")
-  })
+  expect run_on(text, "check f")
+    == refusal("f:2:36: a source that's known in advance can't have release days")
 }
 
 test "a weekly total has to say when its week ends" with scenarios {
-  with_file(
-    "forecast 7 days ahead\nsource sales delay 2 days\nweek = weekly_total(sales)\ninput week\n",
-    () => {
-      expect run_command("check f")
-        == refusal("f:3:26: expected a comma and the week's last day, as in `, ending Sunday`")
-    },
-  )
+  text =
+    "forecast 7 days ahead\nsource sales delay 2 days\nweek = weekly_total(sales)\ninput week\n"
+  expect run_on(text, "check f")
+    == refusal("f:3:26: expected a comma and the week's last day, as in `, ending Sunday`")
 }
 
 test "a file with nothing to check doesn't pass" with scenarios {
   command = each("check f", "dates f --on 2027-03-01")
-  with_file("{start}# input sales", () => {
-    expect run_command(command) == refusal("f: the file needs a line such as `input NAME`")
-  })
+  text = "{start}# input sales"
+  expect run_on(text, command) == refusal("f: the file needs a line such as `input NAME`")
 }
 
 test "an input that follows a comment and a lone carriage return isn't skipped" with scenarios {
-  with_file("{start}input promotions  # planned\rinput sales\n", () => {
-    expect run_command("check f")
-      == refusal("f:4:28: this is an unusual line break (U+000D), so type an ordinary one")
-  })
+  text = "{start}input promotions  # planned\rinput sales\n"
+  expect run_on(text, "check f")
+    == refusal("f:4:28: this is an unusual line break (U+000D), so type an ordinary one")
 }
 
 test "a reader that goes away ends the tool with 141" with scenarios {
