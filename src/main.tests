@@ -36,7 +36,10 @@ test "a file that can't be read or understood gives 2, and no verdict" with scen
 
 test "a file with nothing to check doesn't pass" with scenarios {
   command = each("check f", "dates f --on 2027-03-01")
-  text = "{start}# input sales"
+  text = each(
+    "{start}# input sales",
+    "forecast 7 days ahead\nsource sales delay 2 days\n# input sales\n",
+  )
   expect run_on(text, command) == refusal("f: the file needs a line such as `input NAME`")
 }
 
@@ -56,6 +59,17 @@ test "a weekly total has to say when its week ends" with scenarios {
     "forecast 7 days ahead\nsource sales delay 2 days\nweek = weekly_total(sales)\ninput week\n"
   expect run_on(text, "check f")
     == refusal("f:3:26: expected a comma and the week's last day, as in `, ending Sunday`")
+}
+
+test "a centered window of an even size is refused" with scenarios {
+  text = """
+    forecast 7 days ahead
+    source sales delay 2 days
+    smooth = centered_mean(sales, 14)
+    input smooth
+    """
+  expect run_on(text, "check f")
+    == refusal("f:3:31: a centered window needs an odd number of days, so shift a rolling one")
 }
 
 test "an input that follows a comment and a lone carriage return isn't skipped" with scenarios {

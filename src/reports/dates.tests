@@ -26,6 +26,36 @@ test "dates lists every column, whether or not it's an input" with scenarios {
   )
 }
 
+test "dates follows shifts by months, monthly totals and plain numbers" with scenarios {
+  text = """
+    forecast 0 days ahead
+    source sales delay 4 days
+    gap = rolling_mean(shift_months(sales, 1), 2)
+    so_far = month_to_date_total(shift(sales, 4))
+    moved = monthly_total(shift(sales, 4))
+    one = 1
+    input gap
+    """
+  expect run_on(text, "dates f --on 2027-03-01") == success("""
+    The forecast made on 2027-03-01 is for 2027-03-01.
+
+    sales: available on 2027-03-05, 4 days too late
+      sales for 2027-03-01
+
+    gap: available on 2027-02-05, in time
+      sales for 2027-01-28, 2027-02-01
+
+    so_far: available on 2027-03-01, in time
+      sales for 2027-02-25
+
+    moved: available on 2027-03-31, 30 days too late
+      sales for 2027-02-25 to 2027-03-27
+
+    one: known in advance
+
+    """)
+}
+
 test "dates follows weekly figures and totals" with scenarios {
   text = """
     forecast 7 days ahead

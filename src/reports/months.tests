@@ -61,6 +61,33 @@ test "README.md's ways round a month that's still open work" with scenarios {
   expect run_on(text, "check f --on 2027-03-10").exit_code == exit_code
 }
 
+test "an open month and a late source are both shown, and no source is lagged" with scenarios {
+  text = """
+    forecast 0 days ahead on day 10 of each month
+    source sales delay 2 days
+    source plan known in advance
+    month_plan = monthly_total(plan)
+    share = (sales / month_plan)
+    input share
+    """
+  expect run_on(text, "check f") == leak_report("""
+    LEAK  share, on every forecast day
+          The forecast made on 2027-01-10 for 2027-01-10 can't have it until 2027-01-31:
+            line 5: share = (sales / month_plan)
+              needed for 2027-01-10
+            line 4: month_plan = monthly_total(plan)
+              needed for 2027-01-10
+              but its month doesn't close until 2027-01-31
+            line 2: source sales delay 2 days
+              needed for 2027-01-10
+              but that isn't all published until 2027-01-12
+          Smallest extra lag: 10 days, as in shift(share, 10)
+
+    1 leak in 1 input.
+
+    """)
+}
+
 test "stores with the same formula each get the verdict for their own delay" with scenarios {
   text = """
     forecast 7 days ahead

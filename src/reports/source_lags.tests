@@ -113,6 +113,67 @@ test "a derivation that names two sources gets no suggestion" with scenarios {
     """)
 }
 
+test "there's no suggestion if another source is late on some other day" with scenarios {
+  text = """
+    forecast 0 days ahead
+    source sales delay 10 days
+    source prices monthly delay 15 days
+    a = (shift(sales, -30) * shift(prices, 45))
+    b = (shift(sales, -30) * shift(prices, 44))
+    input a, b
+    """
+  expect run_on(text, "check f") == leak_report("""
+    LEAK  a, on every forecast day
+          The forecast made on 2027-01-01 for 2027-01-01 can't have it until 2027-02-10:
+            line 4: a = (shift(sales, -30) * shift(prices, 45))
+              needed for 2027-01-01
+            line 2: source sales delay 10 days
+              needed for 2027-01-31
+              but that isn't all published until 2027-02-10
+          Smallest extra lag: 40 days, as in shift(a, 40)
+          Or lag one source: put shift(sales, 40) in place of sales
+
+    LEAK  b, on every forecast day
+          The forecast made on 2027-01-01 for 2027-01-01 can't have it until 2027-02-10:
+            line 5: b = (shift(sales, -30) * shift(prices, 44))
+              needed for 2027-01-01
+            line 2: source sales delay 10 days
+              needed for 2027-01-31
+              but that isn't all published until 2027-02-10
+          Smallest extra lag: 40 days, as in shift(b, 40)
+
+    2 leaks in 2 inputs.
+
+    """)
+}
+
+test "a source inside a monthly total can need more lag than its input" with scenarios {
+  text = """
+    forecast 0 days ahead on day 1 of each month
+    source sales delay 10 days
+    source plan known in advance
+    last_month = shift_months(monthly_total(sales), 1)
+    scaled = (last_month * plan)
+    input scaled
+    """
+  expect run_on(text, "check f") == leak_report("""
+    LEAK  scaled, on every forecast day
+          The forecast made on 2027-01-01 for 2027-01-01 can't have it until 2027-01-10:
+            line 5: scaled = (last_month * plan)
+              needed for 2027-01-01
+            line 4: last_month = shift_months(monthly_total(sales), 1)
+              needed for 2027-01-01
+            line 2: source sales delay 10 days
+              needed for 2026-12-01 to 2026-12-31
+              but that isn't all published until 2027-01-10
+          Smallest extra lag: 1 day, as in shift(scaled, 1)
+          Or lag one source: put shift(sales, 9) in place of sales
+
+    1 leak in 1 input.
+
+    """)
+}
+
 test "stores that share a total each get the lag for their own source" with scenarios {
   text = """
     forecast 7 days ahead
