@@ -1,9 +1,7 @@
+import ./formula { shift }
 import ./helpers { daily_source, on }
-import ./timing { Span }
 
 const sales: Step = daily_source(2)
-
-fn shift(of: StepId, days: Int) -> Step { :window(of, Span { first: -days, last: -days }) }
 
 fn days_of_2027() -> List<Day> { List.filled_by(365, day => on("2027-01-01") + day) }
 

@@ -5,12 +5,17 @@ import ./definitions
 import ./listing
 import ./verdicts
 
+const source_count = 3
+
 type Days = Int where 0 <= it <= 40
 type Offset = Int where -40 <= it <= 40
 type Months = Int where -3 <= it <= 13
-type Back = Int where 1 <= it <= 3  // How many columns above this one an ingredient is.
 type Today = Int where 0 <= it <= 800
 type Nth = Int where 1 <= it <= 31
+
+// How many columns above this one an ingredient is. The first formula has only the sources above
+// it.
+type Back = Int where 1 <= it <= source_count
 
 // The numbers are those of Date.weekday.
 table Weekday | number: Int {
@@ -48,6 +53,13 @@ fn Schedule.next(self, date: Date) -> Date {
   var day = date
   while not @has(day) { day = plus(day, 1) }
   day
+}
+
+// Every scheduled day in the 400 years from 2027.
+fn Schedule.days(self) -> List<Date> {
+  first = Date.of(2027, 1, 1) else panic("that's a date")
+  last = Date.of(2426, 12, 31) else panic("that's a date")
+  first.through(last).filter(date => @has(date))
 }
 
 type Source = daily(Days) | weekly(Weekday, Days) | monthly(Days) | ahead(Days) | in_advance
@@ -90,16 +102,23 @@ type Formulas = List<Derived> where it.size <= 6
 // The columns are c0, c1 and so on, with the sources first. A source that's known in advance
 // ignores its place in `releases`.
 type World {
-  sources: [Source; 3],
-  releases: [Schedule?; 3] = [none, none, none],
+  sources: [Source; source_count],
+  releases: [Schedule?; source_count] = [none; source_count],
   formulas: Formulas,
   horizon: Days,
 }
 
-fn World.last(self) -> Int { 2 + @formulas.size }
+fn World.last(self) -> Int { source_count + @formulas.size - 1 }
 
-fn World.text(self, schedule: Str = "") -> Text {
-  var text = "forecast {@horizon} days ahead {schedule}\n"
+fn is_source(at: Int) -> Bool { at < source_count }
+
+fn World.derived(self, at: Int) -> Derived { @formulas[at - source_count] }
+
+fn World.is_nested(self, at: Int) -> Bool { not is_source(at) and @derived(at).is_nested }
+
+// The whole file but its `input` line.
+fn World.text(self, schedule: Schedule? = none) -> Text {
+  var text = "forecast {@horizon} days ahead {schedule?.written() else ""}\n"
   for at, source in @sources {
     publication = match source {
       :daily(days) => "delay {days} days"
@@ -117,19 +136,17 @@ fn World.text(self, schedule: Str = "") -> Text {
     text.add("\n")
   }
 
-  for at in 3..=@last() { text.add("c{at} = {@formula_text(at)}\n") }
+  for at in source_count..=@last() { text.add("c{at} = {@formula_text(at)}\n") }
 
   text
 }
-
-fn World.is_nested(self, at: Int) -> Bool { at >= 3 and @formulas[at - 3].is_nested }
 
 fn World.argument(self, at: Int) -> Text {
   if @is_nested(at) { @formula_text(at) } else { "c{at}" }
 }
 
 fn World.formula_text(self, at: Int) -> Text {
-  match @formulas[at - 3].formula {
+  match @derived(at).formula {
     :shift(of, days) => "shift({@argument(at - of)}, {days})"
     :shift_months(of, months) => "shift_months({@argument(at - of)}, {months})"
     :rolling(of, extra, kind) => "rolling_{kind.name}({@argument(at - of)}, {extra + 1})"
@@ -183,7 +200,7 @@ type Wait { column: Int, day: Date }
 type Facts { used: List<Set<Date>>, waits: List<Wait> = [] }
 
 // How many days every use of each source is moved back by.
-type SourceLags = [Int; 3]
+type SourceLags = [Int; source_count]
 
 fn Facts.available(self) -> Date? { @waits.map(wait => wait.day).max() }
 fn Facts.is_late(self, today: Date) -> Bool { @waits.any(wait => wait.day > today) }
@@ -207,9 +224,9 @@ fn Source.due(self, date: Date) -> Date? {
 
 // `column` is the one whose line has this formula, which isn't `at` if the formula is nested.
 fn World.gather(self, at: Int, column: Int, asked: [Date], lags: SourceLags, edit facts: Facts) {
-  dates = asked.map(date => if at < 3 { plus(date, -lags[at]) } else { date })
+  dates = asked.map(date => if is_source(at) { plus(date, -lags[at]) } else { date })
   if at == column { facts.used[at].extend(dates) }
-  if at < 3 {
+  if is_source(at) {
     source = @sources[at]
     if source is :monthly(_) {
       for date in dates {
@@ -231,7 +248,7 @@ fn World.gather(self, at: Int, column: Int, asked: [Date], lags: SourceLags, edi
     return
   }
 
-  formula = @formulas[at - 3].formula
+  formula = @derived(at).formula
   used = Set.of(dates.flat_map(date => formula.dates_used(date))).keys()
   for back in formula.arguments() {
     @gather(
@@ -248,7 +265,7 @@ fn World.gather(self, at: Int, column: Int, asked: [Date], lags: SourceLags, edi
   }
 }
 
-fn World.facts(self, at: Int, dates: [Date], lags: SourceLags = [0, 0, 0]) -> Facts {
+fn World.facts(self, at: Int, dates: [Date], lags: SourceLags = [0; source_count]) -> Facts {
   var facts = Facts { used: List.filled(@last() + 1, Set()) }
   @gather(at, at, dates, lags, edit facts)
   facts
@@ -269,7 +286,7 @@ fn World.derivation(self, input: Int, today: Date) -> Text {
     if not below.is_late(today) { continue }
     text.add("        line {at + 2}: {@text().lines()[at + 1]}\n")
     text.add("          needed for {written_as_runs(used)}\n")
-    event = if at < 3 { "that isn't all published" } else { "its month doesn't close" }
+    event = if is_source(at) { "that isn't all published" } else { "its month doesn't close" }
     own_waits = below.waits.filter(wait => wait.column == at and wait.day > today)
     for day in Set.of(own_waits.map(wait => wait.day)) {
       text.add("          but {event} until {day}\n")
@@ -282,12 +299,12 @@ fn World.derivation(self, input: Int, today: Date) -> Text {
 // The line that suggests lagging one source, or none if there's no such suggestion to make.
 fn World.source_lag(self, input: Int, worst_day: Date, days: [Date]) -> Text? {
   facts = @facts(input, [plus(worst_day, @horizon)])
-  drawn_on = [0, 1, 2].filter(at => not facts.used[at].is_empty())
+  drawn_on = List.filled_by(source_count, at => at).filter(at => not facts.used[at].is_empty())
   named = drawn_on.filter(at => @derivation(input, worst_day).contains(": source c{at} "))
   if named.size != 1 or drawn_on.size == 1 { return none }
 
   source = named[0]
-  var lags: SourceLags = [0, 0, 0]
+  var lags: SourceLags = [0; source_count]
   for day in days {
     loop {
       late = @facts(input, [plus(day, @horizon)], lags).waits.filter(wait => wait.day > day)
@@ -388,7 +405,7 @@ test "every column's dates match the model" (world: World, offset: Today) {
     }
 
     expected.add("\nc{at}: {status}\n")
-    for source, used in facts.used[..3] {
+    for source, used in facts.used[..source_count] {
       if not used.is_empty() { expected.add("  c{source} for {written_as_runs(used)}\n") }
     }
   }
@@ -410,7 +427,7 @@ test "one day's whole report matches the model" (world: World, picks: Picks, off
 
 test "release days never make a column available sooner" (world: World, offset: Today) {
   released = definitions.read("{world.text()}input c0")
-  plain = definitions.read("{World { ..world, releases: [none, none, none] }.text()}input c0")
+  plain = definitions.read("{World { ..world, releases: [none; source_count] }.text()}input c0")
   today = date_of(offset).day_number()
   for column in plain.columns {
     sooner = plain.trace(column, today).available_on()
@@ -442,7 +459,7 @@ test "every way to nest three functions matches the model, around a leap day" {
   formulas = List.filled_by(3, _ => Derived { formula: each(one_of_each), is_nested: true })
   world = World { sources: [:monthly(1), :in_advance, :daily(1)], formulas, horizon: 0 }
   leap_day = Date.of(2028, 2, 29) else panic("that's a date")
-  for days in -1..=1 { expect_same_day(world, [5], plus(leap_day, days)) }
+  for days in -1..=1 { expect_same_day(world, [world.last()], plus(leap_day, days)) }
 }
 
 test "the suggested shift mends a leak, and a shorter one doesn't" (
@@ -453,7 +470,7 @@ test "the suggested shift mends a leak, and a shorter one doesn't" (
 ) {
   set_time_limit(120s)
   schedule = each(Schedule.day_of_month(nth), :weekdays(weekday, []))
-  text = world.text(schedule.written())
+  text = world.text(schedule)
   lag = lag_after_shift(text, world.last(), 0)
   expect not world.is_late(world.last(), schedule.next(date_of(offset)), lag)
   expect lag_after_shift(text, world.last(), lag) == 0
@@ -464,14 +481,9 @@ fn lag_after_shift(text: Str, column: Int, days: Int) -> Int {
   lag_in(verdicts.check(definitions.read("{text}x = shift(c{column}, {days})\ninput x"), none))
 }
 
-// Every forecast day in the 400 years from 2027.
-fn schedule_of(is_forecast_day: fn(Date) -> Bool) -> List<Date> {
-  date_of(0).through(Date.of(2426, 12, 31) else panic("that's a date")).filter(is_forecast_day)
-}
-
-fn expect_same_schedule(world: World, inputs: [Int], schedule: Str, days: [Date]) {
+fn expect_same_schedule(world: World, inputs: [Int], schedule: Schedule) {
   report = verdicts.check(definitions.read(world.text(schedule) + input_line(inputs)), none)
-  expect report.text == world.report(inputs, days)
+  expect report.text == world.report(inputs, schedule.days())
   expect report.has_leaks == report.text.contains("LEAK")
 }
 
@@ -480,8 +492,7 @@ type SmallWorld = World where it.formulas.size <= 2
 
 test "a whole monthly schedule's report matches the model" (world: SmallWorld, nth: Nth) {
   set_time_limit(120s)
-  days = schedule_of(day => day == day.with_day(nth))
-  expect_same_schedule(world, [world.last(), 0], "on day {nth} of each month", days)
+  expect_same_schedule(world, [world.last(), 0], :day_of_month(nth))
 }
 
 // Generated inputs seldom leak on only some days. Here c1 is only safe on a month's last day, c4
@@ -499,15 +510,14 @@ test "inputs that leak on only some days match the model, on each kind of schedu
     horizon: 0,
   }
 
-  (schedule, days) = match each(0..5) {
-    0 => ("every day", schedule_of(_ => true))
-    1 => ("every Wednesday", schedule_of(day => day.weekday() == 3))
-    2 => ("on day 3 of each month", schedule_of(day => day == day.with_day(3)))
-    3 => ("every Sunday, Tuesday", schedule_of(day => day.weekday() is 2 | 7))
-    else => ("on day 29 of each month", schedule_of(day => day == day.with_day(29)))
-  }
-
-  expect_same_schedule(world, [6, 0, 1, 4], schedule, days)
+  schedule = each(
+    Schedule.every_day,
+    :weekdays(:wednesday, []),
+    :weekdays(:sunday, [:tuesday]),
+    :day_of_month(3),
+    :day_of_month(29),
+  )
+  expect_same_schedule(world, [6, 0, 1, 4], schedule)
 }
 
 // Weeks, months and releases seldom line up, so these inputs leak on only some days.
@@ -527,8 +537,7 @@ test "a mix of weeks, months and releases matches the model, on whole schedules"
   }
 
   schedule = each(Schedule.weekdays(:tuesday, [:sunday]), :day_of_month(4))
-  days = schedule_of(day => schedule.has(day))
-  expect_same_schedule(world, [3, 6, 7], schedule.written(), days)
+  expect_same_schedule(world, [3, 6, 7], schedule)
 }
 
 // Divides a shifted formula by c2 from 40 days before, which is likely to be in time.
@@ -544,13 +553,7 @@ test "a source's lag matches the model, on a whole schedule" (
   nth: Nth,
 ) {
   set_time_limit(120s)
-  days = schedule_of(day => day == day.with_day(nth))
-  expect_same_schedule(
-    world.with_one_late_source(formula, shift),
-    [6],
-    "on day {nth} of each month",
-    days,
-  )
+  expect_same_schedule(world.with_one_late_source(formula, shift), [6], :day_of_month(nth))
 }
 
 test "pasting in a source's shift mends a leak, and a shorter one doesn't" (
@@ -560,8 +563,7 @@ test "pasting in a source's shift mends a leak, and a shorter one doesn't" (
 ) {
   set_time_limit(120s)
   schedule = each(Schedule.day_of_month(nth), :weekdays(weekday, []))
-  text = world.text(schedule.written())
-    + "source plan known in advance\nx = c{world.last()} * plan\ninput x"
+  text = world.text(schedule) + "source plan known in advance\nx = c{world.last()} * plan\ninput x"
   report = verdicts.check(definitions.read(text), none).text
   arguments = (report.cut_text("put shift(").1 else return).cut(')').0
   (source, some(number)) = arguments.cut_text(", ") else panic("a shift has two arguments")
@@ -586,7 +588,7 @@ test "columns that no input uses change no verdict or lag" (
   nth: Nth,
 ) {
   set_time_limit(120s)
-  lines = world.text("on day {nth} of each month").lines()
+  lines = world.text(Schedule.day_of_month(nth)).lines()
   spare = others.text().lines()[1..].map(with_spare_names)
   var mixed = ""
   for at in 0..max(lines.size, spare.size) {
