@@ -3,8 +3,12 @@
 part proofs/blame
 
 import ./calendar { Day }
-import ./ingredients { is_released, last_read }
-import ./timing { Known, Step, StepId, are_sound, has_ingredients, includes, is_made_from }
+import ./ingredients
+import ./step {
+  Step, StepId, are_sound, has_ingredients, is_made_before, is_made_from, last_read,
+  older_needs_less, own_wait_is_over, used_by,
+}
+import ./timing { Known, includes }
 
 // A source that makes an input late, and has to be lagged by at least `lag` days.
 pub data Suspect { input: StepId, source: StepId, lag: Int = 0 }
@@ -19,7 +23,7 @@ pub spec fn exists_without(steps: [Step], source: Int, id: Int, day: Int, today:
 
   if not 0 <= id < steps.size { return false }
   id == source
-    or (is_released(steps[id], day, today) and every of in 0..id {
+    or (own_wait_is_over(steps[id], day, today) and every of in 0..id {
       if is_made_from(steps[id], of) {
         exists_without(steps, source, of, last_read(steps[id], day), today)
       }
@@ -43,7 +47,7 @@ pub fn are_sole_causes(
     result[at] == every today in days { suspect.is_sole_cause(steps, horizon, today) }
   }
 
-  is_used = timing.used_by(steps, suspects.map(suspect => suspect.input))
+  is_used = used_by(steps, suspects.map(suspect => suspect.input))
   var is_sole = List.filled(suspects.size, true)
   var done = 0
   while done < days.size {

@@ -4,7 +4,8 @@ import ./calendar { Day, Weekday }
 import ./formula
 import ./ingredients { Trace }
 import ./schedule { DayOfMonth, Schedule, Weekdays }
-import ./timing { Publication, Step, StepId, are_sound }
+import ./step { Publication, Step, StepId, are_sound, used_by }
+import ./timing
 import ./words { Count }
 
 // A source or a derived column. It owns the steps from `first_step` to `step`, which is its value.
@@ -38,7 +39,7 @@ pub fn Definitions.sources(self) -> List<Column> {
 
 // The sources and columns that no input depends on.
 pub fn Definitions.unused_columns(self) -> List<Column> {
-  is_used = timing.used_by(@steps, @inputs.map(input => input.step))
+  is_used = used_by(@steps, @inputs.map(input => input.step))
   @columns.filter(column => not is_used[column.step])
 }
 

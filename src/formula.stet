@@ -1,7 +1,8 @@
 // Reads a column's formula, such as `rolling_mean(shift(sales, 7), 28) / 2`, into steps.
 import scan { Scanner }
 import ./calendar { Weekday }
-import ./timing { Span, Step, StepId, are_sound, depends_on }
+import ./step { Span, Step, StepId, are_sound, depends_on }
+import ./timing
 import ./words
 
 type Function =

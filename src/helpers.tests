@@ -1,7 +1,7 @@
 import time
 import ./calendar { Weekday }
 import ./schedule { Schedule }
-import ./timing { Step }
+import ./step { Step }
 
 // The number of a day that's written as 2027-03-01.
 pub fn on(date: Str) -> Int {

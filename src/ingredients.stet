@@ -6,7 +6,10 @@ import ./calendar {
   start_of, start_of_period,
 }
 import ./schedule { is_scheduled }
-import ./timing { Span, Step, StepId, are_sound, exists, is_made_from }
+import ./step {
+  Span, Step, StepId, are_sound, first_read, is_made_from, last_read, own_wait_is_over,
+}
+import ./timing { exists }
 
 // A set of days, as spans in order with gaps between them.
 pub type Dates = List<Span>
@@ -18,25 +21,6 @@ pub spec fn covers(spans: [Span], day: Int) -> Bool {
 pub spec fn are_apart(dates: [Span]) -> Bool {
   every later in 0..dates.size {
     every earlier in 0..later { dates[earlier].last + 1 < dates[later].first }
-  }
-}
-
-// The first and the last day of its ingredients that a step's value for `day` is worked out from.
-pub spec fn first_read(step: Step, day: Int) -> Int {
-  match step {
-    :window(_, offsets) => day + offsets.first
-    :months_ago(_, months) => months_after(day, -months)
-    :whole(_, period) | :to_date(_, period) => start_of_period(period, day)
-    :constant | :source(_) | :combine(_, _) => day
-  }
-}
-
-pub spec fn last_read(step: Step, day: Int) -> Int {
-  match step {
-    :window(_, offsets) => day + offsets.last
-    :months_ago(_, months) => months_after(day, -months)
-    :whole(_, period) => end_of_period(period, day)
-    :constant | :source(_) | :combine(_, _) | :to_date(_, _) => day
   }
 }
 

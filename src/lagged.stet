@@ -1,6 +1,9 @@
 // When values exist if one of the sources is lagged.
-import ./ingredients { first_read, is_released, last_read }
-import ./timing { Step, are_sound, exists, is_made_from }
+import ./ingredients
+import ./step {
+  Step, are_sound, first_read, is_made_from, last_read, older_needs_less, own_wait_is_over,
+}
+import ./timing { exists }
 
 // Whether a step's value for `day` exists on `today`, once `shift(source, lag)` has been put in
 // place of every use of `source`.
@@ -16,7 +19,7 @@ pub spec fn exists_if_lagged(
 
   if not 0 <= id < steps.size { return false }
   if id == source { return exists(steps, source, day - lag, today) }
-  is_released(steps[id], day, today) and every of in 0..id {
+  own_wait_is_over(steps[id], day, today) and every of in 0..id {
     every used in first_read(steps[id], day)..=last_read(steps[id], day) {
       if is_made_from(steps[id], of) { exists_if_lagged(steps, source, lag, of, used, today) }
     }
@@ -39,7 +42,7 @@ pub proof fn older_exists_if_lagged(
   timing.older_exists(steps, source, older - lag, newer - lag, today)
   if id == source { return }
   step = steps[id]
-  ingredients.older_needs_less(step, older, newer, today)
+  older_needs_less(step, older, newer, today)
   prove every of in 0..id {
     every used in first_read(step, older)..=last_read(step, older) {
       if is_made_from(step, of) { exists_if_lagged(steps, source, lag, of, used, today) }
@@ -74,7 +77,7 @@ pub spec fn is_ready(
   day: Int,
   today: Int,
 ) -> Bool {
-  is_released(step, day, today) and match step {
+  own_wait_is_over(step, day, today) and match step {
     :constant | :source(_) => true
     :window(of, _) | :months_ago(of, _) | :whole(of, _) | :to_date(of, _) =>
       exists_if_lagged(steps, source, lag, of, last_read(step, day), today)

@@ -4,7 +4,8 @@ part proofs/leaks
 import ./calendar { Day }
 import ./outline
 import ./schedule { Schedule }
-import ./timing { Known, Step, StepId, exists }
+import ./step { Step, StepId, are_sound }
+import ./timing { Known, exists }
 
 pub data Leak {
   extra_lag: Int,      // In days.
@@ -33,7 +34,7 @@ pub spec fn is_right(finding: Leak?, steps: [Step], input: Int, horizon: Int, da
 
 // Returns each input's leak, or none if it's safe on all of the forecast days.
 pub fn find(steps: [Step], inputs: [StepId], horizon: Size, days: [Day]) -> List<Leak?> {
-  proved require timing.are_sound(steps)
+  proved require are_sound(steps)
   claim result.size == inputs.size
   claim every at in 0..inputs.size { is_right(result[at], steps, inputs[at], horizon, days) }
 

@@ -2,11 +2,15 @@
 // each of 146,097 days, so it goes over an outline of them, and not over the whole file.
 part proofs/outline
 
-import ./blame { is_made_before }
+import ./blame
 import ./calendar { Day }
-import ./ingredients { last_read }
+import ./ingredients
 import ./lagged { exists_if_lagged }
-import ./timing { Span, Step, StepId, are_sound, depends_on, exists, is_made_from }
+import ./step {
+  Span, Step, StepId, are_sound, depends_on, has_ingredients, is_made_before, is_made_from,
+  last_read, used_by,
+}
+import ./timing { exists }
 
 // `places` has the step that stands for each of those that were asked for.
 pub data Outline { steps: List<Step>, places: List<StepId> }
@@ -62,7 +66,7 @@ fn simplified(steps: [Step], wanted: [StepId]) -> Outline {
   proved require are_sound(steps)
   claim result.stands_for(steps, wanted)
 
-  is_used = timing.used_by(steps, wanted)
+  is_used = used_by(steps, wanted)
   apart = Set.of(wanted)
   var draft = Draft {}, places = List<StepId>()
   for id, step in steps {

@@ -4,8 +4,12 @@ part proofs/route
 
 import ./blame { Suspect }
 import ./calendar { Day }
-import ./ingredients { last_read }
-import ./timing { Step, StepId, are_sound, depends_on, exists, has_ingredients, is_made_from }
+import ./ingredients
+import ./step {
+  Step, StepId, are_sound, depends_on, has_ingredients, is_made_before, is_published, last_read,
+  older_needs_less, used_by,
+}
+import ./timing { exists }
 
 // The newest day of `source` that a step's value for `day` reads, if it reads any.
 pub spec fn newest_read(steps: [Step], source: Int, id: Int, day: Int) -> Int {
@@ -96,8 +100,8 @@ pub fn smallest_lags(steps: [Step], suspects: [Suspect], horizon: Size, days: [D
 // The newest day of a source that's been published by `today`.
 pub fn last_published(source: Step, today: Day) -> Day {
   claim source is :source(publication)
-    and timing.is_published(publication, result, today)
-    and not timing.is_published(publication, result + 1, today)
+    and is_published(publication, result, today)
+    and not is_published(publication, result + 1, today)
 
   :source(:periodic(period, delay, released)) =
     source else panic("only these sources are ever late")
@@ -163,7 +167,7 @@ fn Routes.add_route(edit self, steps: [Step], suspect: Suspect) -> StepId {
   claim (old @steps).is_prefix_of(@steps) and stands_for(@steps, result, steps, suspect)
 
   Suspect { input, source, .. } = suspect
-  is_used = timing.used_by(steps, [input])
+  is_used = used_by(steps, [input])
   var places = List<StepId?>.filled(input + 1, none)
   for id in 0..input + 1 {
     invariant every later in id..places.size { places[later] is none }
@@ -200,7 +204,7 @@ fn moved(step: Step, places: [StepId?]) -> Step? {
 }
 
 fn Routes.add(edit self, step: Step) -> StepId {
-  proved require blame.is_made_before(step, @steps.size)
+  proved require is_made_before(step, @steps.size)
   claim (old @steps).is_prefix_of(@steps) and is_at(@steps, result, step)
 
   if step is :combine(left, right) and left == right { return left }

@@ -4,12 +4,16 @@ part proofs/source_lags
 import ./blame { Suspect, exists_without }
 import ./calendar { Day }
 import ./definitions { Column, Definitions }
-import ./ingredients { Trace, draws_on, first_read, is_released, last_read }
+import ./ingredients { Trace, draws_on }
 import ./lagged { exists_if_lagged }
 import ./leaks { Leak }
 import ./outline
 import ./route
-import ./timing { Step, StepId, are_sound, depends_on, exists, is_made_from }
+import ./step {
+  Step, StepId, are_sound, depends_on, first_read, last_read, older_needs_less, own_wait_is_over,
+  used_by,
+}
+import ./timing { exists }
 
 pub data SourceLag { source: Column, lag: Int }
 
@@ -175,7 +179,7 @@ fn candidate_for(file: Definitions, sources: [Column], at: Int, today: Day) -> C
   }
 
   input = file.inputs[at]
-  is_used = timing.used_by(file.steps, [input.step])
+  is_used = used_by(file.steps, [input.step])
   drawn_on = sources.filter(source => is_used[source.step])
   prove every column in file.columns {
     if is_named(file, input.step, column.step, today) { drawn_on.has(column) }
@@ -235,9 +239,9 @@ fn lag_on(trace: Trace, source: StepId, today: Day) -> Int {
   lag = newest - published
   proof lagged_figures_exist(trace.steps, source, lag - 1, trace.id, trace.day, newest, today)
   prove every used: Day {
-    if used <= published { is_released(trace.steps[source], used, today) }
+    if used <= published { own_wait_is_over(trace.steps[source], used, today) }
   } by {
-    ingredients.older_needs_less(trace.steps[source], used, published, today)
+    older_needs_less(trace.steps[source], used, published, today)
   }
 
   lag

@@ -1,4 +1,5 @@
 import ./helpers { daily_source, monthly_source, on, weekly_on }
+import ./step { Span }
 
 // The newest day that the last step has a value for.
 fn newest(steps: [Step], today: Str) -> Text {

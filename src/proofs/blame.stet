@@ -1,15 +1,7 @@
 part of blame
 
-pub spec fn is_made_before(step: Step, id: Int) -> Bool {
-  match step {
-    :constant | :source(_) => true
-    :window(of, _) | :months_ago(of, _) | :whole(of, _) | :to_date(of, _) => 0 <= of < id
-    :combine(left, right) => 0 <= left < id and 0 <= right < id
-  }
-}
-
 spec fn is_ready(step: Step, ingredient: Known, day: Int, today: Int) -> Bool {
-  is_released(step, day, today) and includes(ingredient, last_read(step, day))
+  own_wait_is_over(step, day, today) and includes(ingredient, last_read(step, day))
 }
 
 // Whether `known` marks the edge of the days that a step is ready for.
@@ -29,8 +21,8 @@ proof fn edge_decides(known: Known, step: Step, ingredient: Known, day: Int, tod
   claim includes(known, day) == is_ready(step, ingredient, day, today)
 
   if known is :through(newest) {
-    ingredients.older_needs_less(step, day, newest, today)
-    ingredients.older_needs_less(step, newest + 1, day, today)
+    older_needs_less(step, day, newest, today)
+    older_needs_less(step, newest + 1, day, today)
   }
 }
 

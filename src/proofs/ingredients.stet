@@ -211,18 +211,9 @@ proof fn is_exact(found: Trace, id: Int) {
   }
 }
 
-// The part of `exists` that's about a step itself, and not about its ingredients.
-pub spec fn is_released(step: Step, day: Int, today: Int) -> Bool {
-  match step {
-    :source(publication) => timing.is_published(publication, day, today)
-    :whole(_, :month) => end_of(month_with(day)) <= today
-    else => true
-  }
-}
-
 pub spec fn Trace.has_waited(self, id: Int, today: Int) -> Bool {
   every used: Day {
-    if @needs(id, used) { is_released(@steps[id], used, today) }
+    if @needs(id, used) { own_wait_is_over(@steps[id], used, today) }
   }
 }
 
@@ -233,7 +224,7 @@ proof fn newest_waits_longest(found: Trace, id: Int, newest: Day) {
   }
 
   claim every today: Day {
-    found.has_waited(id, today) == is_released(found.steps[id], newest, today)
+    found.has_waited(id, today) == own_wait_is_over(found.steps[id], newest, today)
   }
 
   prove every used: Day {
@@ -292,25 +283,12 @@ proof fn waits_decide(found: Trace, today: Int) {
   if is_there {
     prove every at in 0..=found.id {
       every used: Day {
-        if found.needs(at, used) { is_released(found.steps[at], used, today) }
+        if found.needs(at, used) { own_wait_is_over(found.steps[at], used, today) }
       }
     } by {
       ingredients_exist(found.steps, found.id, found.day, at, used, today)
     }
   } else if every at in 0..=found.id { found.has_waited(at, today) } {
     exists_after_waits(found, found.id, found.day, today)
-  }
-}
-
-// An older value of a step reads no later day than a newer one, and waits no longer.
-pub proof fn older_needs_less(step: Step, older: Int, newer: Int, today: Int) {
-  claim if older <= newer { last_read(step, older) <= last_read(step, newer) }
-  claim if older <= newer and is_released(step, newer, today) { is_released(step, older, today) }
-
-  if older > newer { return }
-  calendar.edges_are_in_order(older, newer)
-  calendar.months_are_in_order(month_with(newer), month_with(older))
-  if step is :months_ago(_, months) {
-    calendar.months_are_in_order(month_with(older) - months, month_with(newer) - months)
   }
 }

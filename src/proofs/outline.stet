@@ -121,7 +121,7 @@ proof fn places_are_exact(
   spec twin = place_of(source, places)
 
   require are_placed(places, draft, steps, is_used) and can_lag(draft, twin)
-  require are_sound(steps) and timing.has_ingredients(is_used, steps, 0)
+  require are_sound(steps) and has_ingredients(is_used, steps, 0)
   require source == no_source or is_apart(places, draft, steps, source)
   require 0 <= id < places.size and is_used[id]
   decreases id
@@ -147,7 +147,7 @@ proof fn places_are_exact(
 
 proof fn timing_is_kept(places: [StepId], draft: [Step], steps: [Step], is_used: [Bool], id: Int) {
   require are_placed(places, draft, steps, is_used) and can_lag(draft, no_source)
-  require are_sound(steps) and timing.has_ingredients(is_used, steps, 0)
+  require are_sound(steps) and has_ingredients(is_used, steps, 0)
   require 0 <= id < places.size and is_used[id]
   claim are_alike(draft, places[id], steps, id)
 
@@ -168,7 +168,7 @@ proof fn lags_are_kept(
   id: Int,
 ) {
   require are_placed(places, draft, steps, is_used) and can_lag(draft, no_source)
-  require are_sound(steps) and timing.has_ingredients(is_used, steps, 0)
+  require are_sound(steps) and has_ingredients(is_used, steps, 0)
   require 0 <= id < places.size and is_used[id] and is_apart(places, draft, steps, source)
   claim lag_alike(draft, places[source], places[id], steps, source, id)
 

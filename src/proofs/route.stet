@@ -20,7 +20,7 @@ proof fn older_reaches_less(routes: [Step], id: Int, older: Int, newer: Int) {
 
   if not 0 <= id < routes.size { return }
   step = routes[id]
-  ingredients.older_needs_less(step, older, newer, 0)
+  older_needs_less(step, older, newer, 0)
   match step {
     :window(of, _) | :months_ago(of, _) | :whole(of, _) | :to_date(of, _) if 0 <= of < id =>
       older_reaches_less(routes, of, last_read(step, older), last_read(step, newer))
@@ -82,7 +82,7 @@ spec fn is_at(routes: [Step], place: Int, step: Step) -> Bool {
 
 // Whether a step's place among the routes follows from its ingredients' places.
 spec fn is_placed(places: [StepId?], routes: [Step], step: Step, source: Int, id: Int) -> Bool {
-  if not (0 <= id < places.size and blame.is_made_before(step, id)) { return false }
+  if not (0 <= id < places.size and is_made_before(step, id)) { return false }
   wanted =
     (if id == source { some(start) } else { moved(step, places) }) else return places[id] is none
   places[id] is some(place) and is_at(routes, place, wanted)
@@ -150,8 +150,8 @@ spec fn Search.is_aimed(self, days: [Day]) -> Bool {
   newest = @newest else return @done >= days.size
   @done < days.size
     and @source is :source(publication)
-    and timing.is_published(publication, newest - @lag, days[@done])
-    and not timing.is_published(publication, newest - @lag + 1, days[@done])
+    and is_published(publication, newest - @lag, days[@done])
+    and not is_published(publication, newest - @lag + 1, days[@done])
 }
 
 spec fn Search.has_advanced(self, before: Search, last_served: Int, days: [Day]) -> Bool {

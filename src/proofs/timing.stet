@@ -186,24 +186,6 @@ pub proof fn timing_repeats(steps: [Step], id: Int, day: Int, today: Int, cycles
   }
 }
 
-// Adding steps doesn't change what the earlier ones depend on.
-pub proof fn dependence_lasts(before: [Step], after: [Step], id: Int, ingredient: Int) {
-  decreases max(id, 0)
-
-  about before.is_prefix_of(after), depends_on(before, id, ingredient)
-  claim if before.is_prefix_of(after) and depends_on(before, id, ingredient) {
-    depends_on(after, id, ingredient)
-  }
-
-  prove every of in 0..id {
-    if before.is_prefix_of(after) and depends_on(before, of, ingredient) {
-      depends_on(after, of, ingredient)
-    }
-  } by {
-    dependence_lasts(before, after, of, ingredient)
-  }
-}
-
 // A value for some day waits for that day of each source that it uses unlagged.
 proof fn unlagged_exists(steps: [Step], id: Int, source: Int, day: Int, today: Int) {
   require uses_unlagged(steps, id, source) and exists(steps, id, day, today)
@@ -260,38 +242,5 @@ proof fn exists_without_releases(before: [Step], after: [Step], id: Int, day: In
       exists_without_releases(before, after, left, day, today)
       exists_without_releases(before, after, right, day, today)
     }
-  }
-}
-
-// Whether each step that's used, from `first` on, has its ingredients used too.
-pub spec fn has_ingredients(is_used: [Bool], steps: [Step], first: Int) -> Bool {
-  is_used.size == steps.size and every id in max(first, 0)..steps.size {
-    every of in 0..id {
-      if is_used[id] and is_made_from(steps[id], of) { is_used[of] }
-    }
-  }
-}
-
-proof fn has_deep_ingredients(is_used: [Bool], steps: [Step], id: Int, ingredient: Int) {
-  require has_ingredients(is_used, steps, 0) and depends_on(steps, id, ingredient) and is_used[id]
-  decreases max(id, 0)
-  claim is_used[ingredient]
-
-  prove every of in 0..id {
-    if is_made_from(steps[id], of) and depends_on(steps, of, ingredient) { is_used[ingredient] }
-  } by {
-    has_deep_ingredients(is_used, steps, of, ingredient)
-  }
-}
-
-proof fn depends_through(steps: [Step], id: Int, middle: Int, ingredient: Int) {
-  require depends_on(steps, id, middle) and depends_on(steps, middle, ingredient)
-  decreases max(id, 0)
-  claim depends_on(steps, id, ingredient)
-
-  prove every of in 0..id {
-    if depends_on(steps, of, middle) { depends_on(steps, of, ingredient) }
-  } by {
-    depends_through(steps, of, middle, ingredient)
   }
 }
