@@ -143,6 +143,12 @@ pub fn Trace.waits_for(self, id: StepId) -> Day? {
   }
 }
 
+pub fn Trace.is_waiting(self, id: StepId, today: Day) -> Bool {
+  claim result == not @has_waited(id, today)
+
+  @waits_for(id) is some(day) and day > today
+}
+
 // The day on which the traced value comes to exist, or none if it's known in advance.
 pub fn Trace.available_on(self) -> Day? {
   // `check` gets its verdicts from `exists` too, so the two can't disagree.

@@ -69,7 +69,7 @@ pub proof fn no_lag_changes_nothing(steps: [Step], source: Int, id: Int, day: In
 }
 
 // Whether a step has all that it waits for, going by the last day that it reads.
-pub spec fn is_ready(
+pub spec fn is_ready_if_lagged(
   steps: [Step],
   source: Int,
   lag: Int,
@@ -97,7 +97,7 @@ pub proof fn last_read_decides(
   require are_sound(steps) and 0 <= id < steps.size
   claim if id != source {
     exists_if_lagged(steps, source, lag, id, day, today)
-      == is_ready(steps, source, lag, steps[id], day, today)
+      == is_ready_if_lagged(steps, source, lag, steps[id], day, today)
   }
 
   newest = last_read(steps[id], day)

@@ -97,17 +97,6 @@ pub fn smallest_lags(steps: [Step], suspects: [Suspect], horizon: Size, days: [D
   searches.map(search => search.lag)
 }
 
-// The newest day of a source that's been published by `today`.
-pub fn last_published(source: Step, today: Day) -> Day {
-  claim source is :source(publication)
-    and is_published(publication, result, today)
-    and not is_published(publication, result + 1, today)
-
-  :source(:periodic(period, delay, released)) =
-    source else panic("only these sources are ever late")
-  timing.latest_end(period, released.last_through(today) - delay)
-}
-
 type Search {
   source: Step,
   place: StepId,  // The input's step among the routes.
@@ -120,7 +109,7 @@ fn Search.aim(edit self, days: [Day]) {
   claim @is_aimed(days)
 
   @newest = if days.get(@done) is some(today) {
-    last_published(@source, today) + @lag
+    timing.last_published(@source, today) + @lag
   } else {
     none
   }

@@ -218,15 +218,9 @@ fn only_late(trace: Trace, sources: [Column], today: Day) -> Column? {
     none => every source in sources { not is_late_alone(trace, sources, source.step, today) }
   }
 
-  late = sources.filter(source => is_late(trace, source.step, today))
+  late = sources.filter(source => trace.is_waiting(source.step, today))
   source = try late.first()
   if late.all(other => other.step == source.step) { source } else { none }
-}
-
-fn is_late(trace: Trace, source: StepId, today: Day) -> Bool {
-  claim result == not trace.has_waited(source, today)
-
-  trace.waits_for(source) is some(day) and day > today
 }
 
 // The lag that a source needs on this one day.
@@ -235,7 +229,7 @@ fn lag_on(trace: Trace, source: StepId, today: Day) -> Int {
   claim not exists_if_lagged(trace.steps, source, result - 1, trace.id, trace.day, today)
 
   newest = trace.newest(source) else panic("a late source is drawn on")
-  published = route.last_published(trace.steps[source], today)
+  published = timing.last_published(trace.steps[source], today)
   lag = newest - published
   proof lagged_figures_exist(trace.steps, source, lag - 1, trace.id, trace.day, newest, today)
   prove every used: Day {

@@ -3,7 +3,7 @@ part proofs/timing
 
 import ./calendar { Day, Period, end_of, end_of_period, month_with, months_after, start_of_period }
 import ./schedule { Schedule, falls_within }
-import ./step { Step, is_made_from, is_published }
+import ./step { Publication, Step, is_made_from, is_published }
 
 // The spec's rules: whether a step's value for `day` exists on `today`. A derived value exists when
 // every one of its ingredients does.
@@ -73,12 +73,8 @@ pub fn known_on(steps: [Step], today: Day) -> List<Known> {
 // What's known of one step, given what's known of those before it.
 pub fn known_of(step: Step, earlier: [Known], today: Day) -> Known {
   match step {
-    :constant | :source(:in_advance) => :every_day
-    // This runs for every source on every forecast day, so most sources skip the search below.
-    :source(:periodic(:day, delay, :daily)) => :through(today - delay)
-    :source(:periodic(:month, delay, :daily)) => :through(latest_end(:month, today - delay))
-    :source(:periodic(period, delay, released)) =>
-      :through(latest_end(period, released.last_through(today) - delay))
+    :constant => :every_day
+    :source(publication) => published_by(publication, today)
     :window(of, offsets) => {
       :through(newest) = earlier[of] else return :every_day
       :through(newest - offsets.last)
@@ -101,6 +97,29 @@ pub fn known_of(step: Step, earlier: [Known], today: Day) -> Known {
       (:every_day, other) | (other, :every_day) => other
     }
   }
+}
+
+// The days of a source that have come out by `today`.
+inline fn published_by(publication: Publication, today: Day) -> Known {
+  match publication {
+    :in_advance => :every_day
+    // This runs for every source on every forecast day, so most sources skip the search below.
+    :periodic(:day, delay, :daily) => :through(today - delay)
+    :periodic(:month, delay, :daily) => :through(latest_end(:month, today - delay))
+    :periodic(period, delay, released) =>
+      :through(latest_end(period, released.last_through(today) - delay))
+  }
+}
+
+// The newest day that's been published by `today`, of a source that can be late.
+pub fn last_published(source: Step, today: Day) -> Day {
+  claim source is :source(publication)
+    and is_published(publication, result, today)
+    and not is_published(publication, result + 1, today)
+
+  :source(publication) = source else panic("only a source is published")
+  :through(newest) = published_by(publication, today) else panic("a plan is never late")
+  newest
 }
 
 // The latest day, up to and including this one, that ends a period.

@@ -1,16 +1,17 @@
 part of blame
 
-spec fn is_ready(step: Step, ingredient: Known, day: Int, today: Int) -> Bool {
+// Whether a step has its value for `day`, given what's known of its ingredient.
+spec fn can_be_derived(step: Step, ingredient: Known, day: Int, today: Int) -> Bool {
   own_wait_is_over(step, day, today) and includes(ingredient, last_read(step, day))
 }
 
-// Whether `known` marks the edge of the days that a step is ready for.
+// Whether `known` marks the edge of the days that a step can be derived for.
 spec fn follows(known: Known, step: Step, ingredient: Known, today: Int) -> Bool {
   opaque
 
   match known {
-    :through(newest) => is_ready(step, ingredient, newest, today)
-      and not is_ready(step, ingredient, newest + 1, today)
+    :through(newest) => can_be_derived(step, ingredient, newest, today)
+      and not can_be_derived(step, ingredient, newest + 1, today)
     :every_day =>
       ingredient is :every_day and step is not :source(:periodic(_, _, _)) | :whole(_, :month)
   }
@@ -18,7 +19,7 @@ spec fn follows(known: Known, step: Step, ingredient: Known, today: Int) -> Bool
 
 proof fn edge_decides(known: Known, step: Step, ingredient: Known, day: Int, today: Int) {
   require follows(known, step, ingredient, today)
-  claim includes(known, day) == is_ready(step, ingredient, day, today)
+  claim includes(known, day) == can_be_derived(step, ingredient, day, today)
 
   if known is :through(newest) {
     older_needs_less(step, day, newest, today)

@@ -93,7 +93,7 @@ proof fn place_is_exact(
   require can_lag(draft, source) and is_at(draft, place, step)
   require place != source or step is not :source(_)
   claim exists_if_lagged(draft, source, lag, place, day, today)
-    == lagged.is_ready(draft, source, lag, step, day, today)
+    == lagged.is_ready_if_lagged(draft, source, lag, step, day, today)
   claim every of in 0..draft.size {
     if is_made_from(step, of) and depends_on(draft, of, source) { depends_on(draft, place, source) }
   }
