@@ -4,11 +4,11 @@ part proofs/outline
 
 import ./blame
 import ./calendar { Day }
+import ./draft { Draft, comes_last, is_at, is_placed, last_reads_newer, moved, timeless }
 import ./ingredients
 import ./lagged { exists_if_lagged }
 import ./step {
-  Span, Step, StepId, are_sound, depends_on, has_ingredients, is_made_before, is_made_from,
-  last_read, used_by,
+  Step, StepId, are_sound, depends_on, has_ingredients, is_made_from, last_read, used_by,
 }
 import ./timing { exists }
 
@@ -68,7 +68,7 @@ fn simplified(steps: [Step], wanted: [StepId]) -> Outline {
 
   is_used = used_by(steps, wanted)
   apart = Set.of(wanted)
-  var draft = Draft {}, places = List<StepId>()
+  var draft = Draft(), places = List<StepId>()
   for id, step in steps {
     invariant places.size == id and are_placed(places, draft.steps, steps, is_used)
     invariant every source in 0..id {
@@ -81,9 +81,9 @@ fn simplified(steps: [Step], wanted: [StepId]) -> Outline {
     place = if not is_used[id] {
       timeless
     } else if step is :source(_) and apart.has(id) {
-      draft.push(step)
+      draft.add_apart(step)
     } else {
-      draft.add(moved(step, places))
+      draft.add(step, places)
     }
 
     places.push(place)
@@ -102,65 +102,4 @@ fn simplified(steps: [Step], wanted: [StepId]) -> Outline {
   }
 
   Outline { steps: draft.steps, places: wanted.map(id => places[id]) }
-}
-
-// A step with its ingredients' places in the outline. A window only waits for its last day.
-fn moved(step: Step, places: [StepId]) -> Step {
-  match step {
-    :constant | :source(_) => step
-    :window(of, offsets) => :window(places[of], Span { ..offsets, first: offsets.last })
-    :months_ago(of, months) => :months_ago(places[of], months)
-    :whole(of, period) => :whole(places[of], period)
-    :to_date(of, period) => :to_date(places[of], period)
-    :combine(left, right) => :combine(places[left], places[right])
-  }
-}
-
-// The place of everything that's known in advance.
-const timeless: StepId = 0
-
-// `ids` has the place of each step that may stand for several.
-type Draft { steps: List<Step> = [:constant], ids: Map<Step, StepId> = Map() }
-  claim are_sound(@steps) and @steps.get(timeless) is some(:constant)
-  claim every step, id in @ids { @steps.get(id) == step }
-
-fn Draft.add(edit self, step: Step) -> StepId {
-  proved require is_made_before(step, @steps.size)
-  claim (old @steps).is_prefix_of(@steps) and is_at(@steps, result, step)
-
-  if (stand_in(step, @steps) else @ids.get(step)) is some(id) { return id }
-  id = @push(step)
-  @ids[step] = id
-  id
-}
-
-fn Draft.push(edit self, step: Step) -> StepId {
-  proved require is_made_before(step, @steps.size)
-
-  @steps.push(step)
-  @steps.size - 1
-}
-
-// An earlier step whose values exist just when this one's do, if there plainly is one.
-fn stand_in(step: Step, earlier: [Step]) -> StepId? {
-  match step {
-    :constant | :source(:in_advance) => timeless
-    :source(_) | :whole(_, :month) => none
-    :window(of, offsets) if offsets.last == 0 => of
-    :window(of, _) | :months_ago(of, _) | :whole(of, _) => if of == timeless { of } else { none }
-    :to_date(of, _) => of
-    :combine(left, right) if comes_last(left, right, earlier) => left
-    :combine(left, right) => if comes_last(right, left, earlier) { right } else { none }
-  }
-}
-
-// Whether one step's value for a day plainly never exists before another's.
-fn comes_last(id: StepId, other: StepId, steps: [Step]) -> Bool {
-  id == other or other == timeless or match (steps[id], steps[other]) {
-    (:window(a, nearer), :window(b, further)) if a == b => further.last <= nearer.last
-    (:months_ago(a, nearer), :months_ago(b, further)) if a == b => nearer <= further
-    (_, :window(of, offsets)) => of == id and offsets.last <= 0
-    (_, :months_ago(of, months)) => of == id and months >= 0
-    else => false
-  }
 }

@@ -2,6 +2,7 @@ import ./calendar { Period }
 import ./definitions
 import ./formula { shift }
 import ./helpers { daily_source, on }
+import ./step { Span }
 
 fn outline_of(formulas: [Str]) -> Outline {
   var text = """

@@ -1,19 +1,5 @@
 part of outline
 
-// Whether the draft has a step at `place`, or something that stands in for it.
-spec fn is_at(draft: [Step], place: Int, step: Step) -> Bool {
-  0 <= place < draft.size
-    and is_made_before(step, draft.size)
-    and (draft[place] == step or (stand_in(step, draft) is some(id) and id == place))
-}
-
-// Whether a step's place follows from its ingredients' places.
-spec fn is_placed(places: [StepId], draft: [Step], step: Step, id: Int) -> Bool {
-  0 <= id < places.size
-    and is_made_before(step, id)
-    and is_at(draft, places[id], moved(step, places))
-}
-
 spec fn are_placed(places: [StepId], draft: [Step], steps: [Step], is_used: [Bool]) -> Bool {
   places.size <= steps.size and is_used.size == steps.size and every id in 0..places.size {
     0 <= places[id] < draft.size and if is_used[id] { is_placed(places, draft, steps[id], id) }
@@ -58,14 +44,7 @@ proof fn last_decides(
 
   lagged.last_read_decides(draft, source, lag, other, day, today)
   if id == other or other == timeless { return }
-  if draft[other] is :months_ago(_, further) {
-    month = calendar.month_with(day)
-    calendar.months_are_in_order(month - further, month)
-    if draft[id] is :months_ago(_, nearer) {
-      calendar.months_are_in_order(month - further, month - nearer)
-    }
-  }
-
+  last_reads_newer(draft, id, other, day)
   if draft[other] is :window(of, _) | :months_ago(of, _)
       and exists_if_lagged(draft, source, lag, id, day, today) {
     newer = if of == id { day } else { last_read(draft[id], day) }
