@@ -1,13 +1,18 @@
 // Works out how far a source has to be lagged for an input to read only its published figures. That
 // can differ from the input's own lag, since weeks and months on the way round the days off.
+//
+// An outline has all that an input waits for. A route has only the steps that lead from one source
+// to the input, and forgets which source that was. So a thousand late sources that are added up,
+// and that an outline has to keep apart, all share one route from their sum on.
 part proofs/route
 
 import ./blame { Suspect }
 import ./calendar { Day }
 import ./ingredients
+import ./draft { Draft, comes_last, is_at, is_placed, last_reads_newer, moved, timeless }
 import ./step {
-  Step, StepId, are_sound, depends_on, has_ingredients, is_made_before, is_published, last_read,
-  older_needs_less, used_by,
+  Step, StepId, are_sound, depends_on, has_ingredients, is_made_before, is_made_from, is_published,
+  last_read, older_needs_less, used_by,
 }
 import ./timing { exists }
 
@@ -53,12 +58,12 @@ pub fn smallest_lags(steps: [Step], suspects: [Suspect], horizon: Size, days: [D
   claim result.size == suspects.size
   claim every at, suspect in suspects { is_smallest(steps, suspect, result[at], horizon, days) }
 
-  var routes = Routes {}, searches = List<Search>()
+  var routes = no_routes(), searches = List<Search>()
   for at, suspect in suspects {
-    invariant searches.size == at
+    invariant searches.size == at and are_routes(routes.steps)
 
     spec before = routes.steps
-    place = routes.add_route(steps, suspect)
+    place = add_route(edit routes, steps, suspect)
     prove every done in 0..at {
       stands_for(routes.steps, searches[done].place, steps, suspects[done])
     } by {
@@ -73,7 +78,7 @@ pub fn smallest_lags(steps: [Step], suspects: [Suspect], horizon: Size, days: [D
   while next_to_try(searches) is some(newest) {
     invariant are_on_track(searches, routes.steps, steps, suspects, horizon, days)
 
-    covered = routes.covered_by(newest)
+    covered = covered_by(routes.steps, newest)
     for at in 0..searches.size {
       edit search = searches[at]
       if search.newest != newest { continue }
@@ -140,83 +145,73 @@ fn next_to_try(searches: [Search]) -> Day? {
   oldest
 }
 
-// The steps that lead from sources to inputs. It makes no difference here which source a route
-// starts from, and arithmetic with other sources is left out. So a thousand sources that are added
-// up all share one route from their sum on.
-type Routes { steps: List<Step> = [], ids: Map<Step, StepId> = Map() }
-  claim are_sound(@steps)
-  claim every step, id in @ids { @steps.get(id) == step }
+// Every route starts here, whichever source it's for.
+const late_source: StepId = 1
 
-// Stands for the source that a route starts from.
-const start: Step = :constant
+fn no_routes() -> Draft {
+  claim are_routes(result.steps)
+
+  // Nothing reads this delay, since each search asks when its own source is published.
+  var routes = Draft()
+  _ = routes.add_apart(:source(:periodic(:day, 0, :daily)))
+  routes
+}
 
 // Returns the step that stands for the input.
-fn Routes.add_route(edit self, steps: [Step], suspect: Suspect) -> StepId {
-  proved require are_sound(steps)
-  claim (old @steps).is_prefix_of(@steps) and stands_for(@steps, result, steps, suspect)
+fn add_route(edit routes: Draft, steps: [Step], suspect: Suspect) -> StepId {
+  proved require are_sound(steps) and depends_on(steps, suspect.input, suspect.source)
+  proved require are_routes(routes.steps)
+  claim are_routes(routes.steps) and (old routes.steps).is_prefix_of(routes.steps)
+  claim stands_for(routes.steps, result, steps, suspect)
 
   Suspect { input, source, .. } = suspect
   is_used = used_by(steps, [input])
-  var places = List<StepId?>.filled(input + 1, none)
+  var places = List<StepId>()
+  places.reserve(input + 1)
   for id in 0..input + 1 {
-    invariant every later in id..places.size { places[later] is none }
-    invariant are_placed(places, @steps, steps, is_used, source, id)
+    invariant places.size == id and are_routes(routes.steps)
+    invariant follow_source(places, routes.steps, steps, is_used, source)
 
-    if not is_used[id] { continue }
-    step = if id == source { start } else { moved(steps[id], places) else continue }
-    places[id] = @add(step)
-  }
-
-  place = places[input] else panic("the input draws on the source")
-  prove every day: i128 {
-    reach(@steps, place, day) == newest_read(steps, source, input, day)
-  } by {
-    places_are_right(places, @steps, steps, is_used, source, input, day)
-  }
-
-  place
-}
-
-// A step with its ingredients' places among the routes, or none if the source doesn't go into it.
-fn moved(step: Step, places: [StepId?]) -> Step? {
-  match step {
-    :constant | :source(_) => none
-    :window(of, offsets) => :window(try places[of], offsets)
-    :months_ago(of, months) => :months_ago(try places[of], months)
-    :whole(of, period) => :whole(try places[of], period)
-    :to_date(of, period) => :to_date(try places[of], period)
-    :combine(left, right) => {
-      either = try (places[left] else places[right])
-      :combine(either, places[right] else either)
+    // What the source doesn't go into makes no difference to its lag.
+    place = if id == source {
+      late_source
+    } else if is_used[id] and continues_route(steps[id], places) {
+      routes.add(steps[id], places)
+    } else {
+      timeless
     }
+
+    places.push(place)
   }
+
+  proof route_is_right(places, routes.steps, steps, is_used, suspect)
+  places[input]
 }
 
-fn Routes.add(edit self, step: Step) -> StepId {
-  proved require is_made_before(step, @steps.size)
-  claim (old @steps).is_prefix_of(@steps) and is_at(@steps, result, step)
-
-  if step is :combine(left, right) and left == right { return left }
-  if @ids.get(step) is some(id) { return id }
-  @ids[step] = @steps.size
-  @steps.push(step)
-  @steps.size - 1
+fn continues_route(step: Step, places: [StepId]) -> Bool {
+  match step {
+    :constant | :source(_) => false
+    :window(of, _) | :months_ago(of, _) | :whole(of, _) | :to_date(of, _) => places[of] != timeless
+    :combine(left, right) => places[left] != timeless or places[right] != timeless
+  }
 }
 
 // For each step, the last day whose value reads no day of the source after `newest`.
-fn Routes.covered_by(self, newest: Day) -> List<Day> {
-  claim result.size == @steps.size
-  claim every id in 0..@steps.size { is_edge(@steps, id, result[id], newest) }
+fn covered_by(routes: [Step], newest: Day) -> List<Day> {
+  proved require are_routes(routes)
+  claim result.size == routes.size
+  claim every id in late_source..routes.size { is_edge(routes, id, result[id], newest) }
 
   var covered = List<Day>()
-  covered.reserve(@steps.size)
-  for id, step in @steps {
+  covered.reserve(routes.size)
+  for id, step in routes {
     // Each step's answer is built from the answers that are already right.
     invariant covered.size == id
-      and every done in 0..id { is_edge(@steps, done, covered[done], newest) }
+      and every done in late_source..id { is_edge(routes, done, covered[done], newest) }
 
     last = match step {
-      :constant | :source(_) => newest
+      :constant => Int.max_value()
+      :source(_) => newest
       :window(of, offsets) => covered[of] - offsets.last
       :months_ago(of, months) => timing.last_day_looking_back_to(covered[of], months)
       :whole(of, period) => timing.latest_end(period, covered[of])
@@ -224,8 +219,8 @@ fn Routes.covered_by(self, newest: Day) -> List<Day> {
       :combine(left, right) => min(covered[left], covered[right])
     }
 
-    proof ingredients_decide(@steps, id, covered, last, newest)
-    proof ingredients_decide(@steps, id, covered, last + 1, newest)
+    proof ingredients_decide(routes, id, covered, last, newest)
+    proof ingredients_decide(routes, id, covered, last + 1, newest)
     covered.push(last)
   }
 

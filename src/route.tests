@@ -1,5 +1,5 @@
 import ./definitions
-import ./helpers { on }
+import ./helpers { daily_source, on }
 
 // The lag of sales that each formula needs.
 fn lags(formulas: [Str], dates: [Str]) -> List<Int> {
@@ -27,4 +27,14 @@ test "a total needs the source to reach the end of its period" {
 test "the lag is the one that the worst day needs, in whatever order the days come" {
   dates = ["2027-03-20", "2027-05-01", "2027-02-03", "2027-03-20"]
   expect lags(["shift_months(monthly_total(sales), 1)"], dates) == [3]
+}
+
+test "sources that are added up share one route, whenever each comes out" {
+  steps: List<Step> = [daily_source(2), daily_source(5), :combine(0, 1), :whole(2, :month)]
+  var routes = no_routes()
+  for source in [0, 1] {
+    expect add_route(edit routes, steps, Suspect { input: 3, source }) == 2
+  }
+
+  expect routes.steps[2..] == [:whole(late_source, :month)]
 }

@@ -1,5 +1,15 @@
 part of route
 
+// Whether every step that's been copied leads back to the late source, and to nothing else.
+spec fn are_routes(routes: [Step]) -> Bool {
+  are_sound(routes)
+    and routes.get(timeless) is some(:constant)
+    and routes.get(late_source) is some(:source(_))
+    and every id in late_source + 1..routes.size {
+      routes[id] is not :constant | :source(_) and not is_made_from(routes[id], timeless)
+    }
+}
+
 // The newest day of the source that a route's step reads for `day`.
 spec fn reach(routes: [Step], id: Int, day: Int) -> Int {
   decreases max(id, 0)
@@ -46,8 +56,8 @@ proof fn edge_decides(routes: [Step], id: Int, last: Int, day: Int, newest: Int)
 }
 
 proof fn ingredients_decide(routes: [Step], id: Int, covered: [Day], day: Int, newest: Int) {
-  require are_sound(routes) and 0 <= id < routes.size and covered.size == id
-  require every done in 0..id { is_edge(routes, done, covered[done], newest) }
+  require are_routes(routes) and 0 <= id < routes.size and covered.size == id
+  require every done in late_source..id { is_edge(routes, done, covered[done], newest) }
   claim (reach(routes, id, day) <= newest) == match routes[id] {
     :constant | :source(_) => day <= newest
     :window(of, _) | :months_ago(of, _) | :whole(of, _) | :to_date(of, _) =>
@@ -65,7 +75,7 @@ proof fn ingredients_decide(routes: [Step], id: Int, covered: [Day], day: Int, n
 // Whether a route's step reads the same days of the source as a suspect's input does. An i128 holds
 // any day plus any horizon.
 spec fn stands_for(routes: [Step], place: Int, steps: [Step], suspect: Suspect) -> Bool {
-  0 <= place < routes.size and every day: i128 {
+  late_source <= place < routes.size and every day: i128 {
     reach(routes, place, day) == newest_read(steps, suspect.source, suspect.input, day)
   }
 }
@@ -75,34 +85,63 @@ proof fn route_lasts(before: [Step], after: [Step], place: Int, steps: [Step], s
   claim stands_for(after, place, steps, suspect)
 }
 
-spec fn is_at(routes: [Step], place: Int, step: Step) -> Bool {
-  0 <= place < routes.size
-    and (routes[place] == step or (step is :combine(left, right) and left == place == right))
+proof fn last_reaches_furthest(routes: [Step], id: StepId, other: StepId, day: Int) {
+  require are_routes(routes) and 0 <= id < routes.size and 0 <= other < routes.size
+  claim if other != timeless and comes_last(id, other, routes) {
+    id != timeless and reach(routes, other, day) <= reach(routes, id, day)
+  }
+
+  if other == timeless or not comes_last(id, other, routes) { return }
+  last_reads_newer(routes, id, other, day)
+  if routes[other] is :window(of, _) | :months_ago(of, _) {
+    newer = if of == id { day } else { last_read(routes[id], day) }
+    older_reaches_less(routes, of, last_read(routes[other], day), newer)
+  }
 }
 
-// Whether a step's place among the routes follows from its ingredients' places.
-spec fn is_placed(places: [StepId?], routes: [Step], step: Step, source: Int, id: Int) -> Bool {
-  if not (0 <= id < places.size and is_made_before(step, id)) { return false }
-  wanted =
-    (if id == source { some(start) } else { moved(step, places) }) else return places[id] is none
-  places[id] is some(place) and is_at(routes, place, wanted)
+// A step's place reads just as far as the step would, even if something stands in for it.
+proof fn place_reaches_as_far(routes: [Step], place: Int, step: Step, day: Int) {
+  require are_routes(routes) and is_at(routes, place, step)
+  claim match step {
+    :constant | :source(_) => true
+    :window(of, _) | :months_ago(of, _) | :whole(of, _) | :to_date(of, _) => if of != timeless {
+      place != timeless and reach(routes, place, day) == reach(routes, of, last_read(step, day))
+    }
+    :combine(left, right) if left == timeless => place == right
+    :combine(left, right) if right == timeless => place == left
+    :combine(left, right) => place != timeless
+      and reach(routes, place, day) == max(reach(routes, left, day), reach(routes, right, day))
+  }
+
+  if step is :combine(left, right) {
+    last_reaches_furthest(routes, left, right, day)
+    last_reaches_furthest(routes, right, left, day)
+  }
 }
 
-spec fn are_placed(
-  places: [StepId?],
+// What `add_route` keeps true of the places that it has given out.
+spec fn follow_source(
+  places: [StepId],
   routes: [Step],
   steps: [Step],
   is_used: [Bool],
   source: Int,
-  next: Int,
 ) -> Bool {
-  next <= steps.size and is_used.size == steps.size and every id in 0..next {
-    if is_used[id] { is_placed(places, routes, steps[id], source, id) }
+  places.size <= steps.size and is_used.size == steps.size and every id, place in places {
+    0 <= place < routes.size
+      and is_made_before(steps[id], id)
+      and if id == source {
+        place == late_source
+      } else if is_used[id] and continues_route(steps[id], places) {
+        is_placed(places, routes, steps[id], id)
+      } else {
+        place == timeless
+      }
   }
 }
 
 proof fn places_are_right(
-  places: [StepId?],
+  places: [StepId],
   routes: [Step],
   steps: [Step],
   is_used: [Bool],
@@ -110,17 +149,22 @@ proof fn places_are_right(
   id: Int,
   day: Int,
 ) {
-  require are_placed(places, routes, steps, is_used, source, places.size)
-  require are_sound(routes) and has_ingredients(is_used, steps, 0)
+  require follow_source(places, routes, steps, is_used, source)
+  require are_routes(routes) and has_ingredients(is_used, steps, 0)
   require 0 <= id < places.size and is_used[id]
   decreases id
 
-  claim (places[id] is not none) == depends_on(steps, id, source)
-  claim if places[id] is some(place) {
-    0 <= place < routes.size and reach(routes, place, day) == newest_read(steps, source, id, day)
+  claim (places[id] != timeless) == depends_on(steps, id, source)
+  claim if places[id] != timeless {
+    reach(routes, places[id], day) == newest_read(steps, source, id, day)
   }
 
+  if id == source { return }
   step = steps[id]
+  if continues_route(step, places) {
+    place_reaches_as_far(routes, places[id], moved(step, places), day)
+  }
+
   match step {
     :constant | :source(_) => {}
     :window(of, _) | :months_ago(of, _) | :whole(of, _) | :to_date(of, _) => {
@@ -130,6 +174,28 @@ proof fn places_are_right(
       places_are_right(places, routes, steps, is_used, source, left, day)
       places_are_right(places, routes, steps, is_used, source, right, day)
     }
+  }
+}
+
+proof fn route_is_right(
+  places: [StepId],
+  routes: [Step],
+  steps: [Step],
+  is_used: [Bool],
+  suspect: Suspect,
+) {
+  require follow_source(places, routes, steps, is_used, suspect.source)
+  require are_routes(routes) and has_ingredients(is_used, steps, 0)
+  require depends_on(steps, suspect.input, suspect.source)
+  require suspect.input < places.size and is_used[suspect.input]
+  claim stands_for(routes, places[suspect.input], steps, suspect)
+
+  Suspect { input, source, .. } = suspect
+  places_are_right(places, routes, steps, is_used, source, input, 0)
+  prove every day: i128 {
+    reach(routes, places[input], day) == newest_read(steps, source, input, day)
+  } by {
+    places_are_right(places, routes, steps, is_used, source, input, day)
   }
 }
 
