@@ -5,8 +5,8 @@ part proofs/blame
 import ./calendar { Day }
 import ./ingredients
 import ./step {
-  Step, StepId, are_sound, has_ingredients, is_made_before, is_made_from, last_read,
-  older_needs_less, own_wait_is_over, used_by,
+  Step, StepId, are_sound, is_made_before, is_made_from, last_read, older_needs_less,
+  own_wait_is_over,
 }
 import ./timing { Known, includes }
 
@@ -34,7 +34,8 @@ pub spec fn Suspect.is_sole_cause(self, steps: [Step], horizon: Int, today: Int)
   exists_without(steps, @source, @input, today + horizon, today)
 }
 
-// Whether each input would be in time for all of the forecasts, if it weren't for its source.
+// Whether each input would be in time for all of the forecasts, if it weren't for its source. This
+// goes over every step for each day, so give it an outline.
 pub fn are_sole_causes(
   steps: [Step],
   suspects: [Suspect],
@@ -47,14 +48,13 @@ pub fn are_sole_causes(
     result[at] == every today in days { suspect.is_sole_cause(steps, horizon, today) }
   }
 
-  is_used = used_by(steps, suspects.map(suspect => suspect.input))
   var is_sole = List.filled(suspects.size, true)
   var done = 0
   while done < days.size {
     invariant 0 <= done <= days.size and holds_so_far(is_sole, steps, suspects, horizon, days, done)
 
     today = days[done]
-    blame = blame_on(steps, is_used, today)
+    blame = blame_on(steps, today)
     var last_served = Int.max_value()
     for at, suspect in suspects {
       invariant every other in 0..at {
@@ -64,7 +64,7 @@ pub fn are_sole_causes(
       }
 
       if not is_sole[at] { continue }
-      proof blame_decides(blame, steps, is_used, suspect, horizon, today)
+      proof blame_decides(blame, steps, suspect, horizon, today)
       :through(newest) = blame.known_without(suspect.input, suspect.source) else continue
       if newest - horizon < today {
         is_sole[at] = false
@@ -88,10 +88,9 @@ fn Blame.known_without(self, id: StepId, source: StepId) -> Known {
   if source == @slowest[id] { @without_slowest[id] } else { @known[id] }
 }
 
-// Only the steps that are used get an answer.
-fn blame_on(steps: [Step], is_used: [Bool], today: Day) -> Blame {
-  proved require are_sound(steps) and is_used.size == steps.size
-  claim result.is_done_before(steps.size, steps, is_used, today)
+fn blame_on(steps: [Step], today: Day) -> Blame {
+  proved require are_sound(steps)
+  claim result.is_done_before(steps.size, steps, today)
 
   var blame = Blame {
     known: List.filled(steps.size, :every_day),
@@ -99,10 +98,7 @@ fn blame_on(steps: [Step], is_used: [Bool], today: Day) -> Blame {
     without_slowest: List.filled(steps.size, :every_day),
   }
 
-  for id, step in steps {
-    if is_used[id] { blame.work_out(id, step, today) }
-  }
-
+  for id, step in steps { blame.work_out(id, step, today) }
   blame
 }
 

@@ -64,28 +64,17 @@ spec fn Blame.is_worked_out(self, id: Int, step: Step, today: Int) -> Bool {
   }
 }
 
-spec fn Blame.is_done_before(self, next: Int, steps: [Step], is_used: [Bool], today: Int) -> Bool {
+spec fn Blame.is_done_before(self, next: Int, steps: [Step], today: Int) -> Bool {
   next <= steps.size
-    and is_used.size == steps.size
     and @known.size == steps.size
     and @slowest.size == steps.size
     and @without_slowest.size == steps.size
-    and every id in 0..next {
-      if is_used[id] { @is_worked_out(id, steps[id], today) }
-    }
+    and every id in 0..next { @is_worked_out(id, steps[id], today) }
 }
 
-proof fn blame_is_exact(
-  blame: Blame,
-  steps: [Step],
-  is_used: [Bool],
-  source: Int,
-  id: Int,
-  day: Int,
-  today: Int,
-) {
-  require blame.is_done_before(steps.size, steps, is_used, today)
-  require has_ingredients(is_used, steps, 0) and 0 <= id < steps.size and is_used[id]
+proof fn blame_is_exact(blame: Blame, steps: [Step], source: Int, id: Int, day: Int, today: Int) {
+  require blame.is_done_before(steps.size, steps, today)
+  require 0 <= id < steps.size
   require 0 <= source < steps.size and steps[source] is :source(_)
   decreases id
 
@@ -99,11 +88,11 @@ proof fn blame_is_exact(
     :window(of, _) | :months_ago(of, _) | :whole(of, _) | :to_date(of, _) => {
       edge_decides(blame.known[id], step, blame.known[of], day, today)
       edge_decides(blame.without_slowest[id], step, blame.without_slowest[of], day, today)
-      blame_is_exact(blame, steps, is_used, source, of, last_read(step, day), today)
+      blame_is_exact(blame, steps, source, of, last_read(step, day), today)
     }
     :combine(left, right) => {
-      blame_is_exact(blame, steps, is_used, source, left, day, today)
-      blame_is_exact(blame, steps, is_used, source, right, day, today)
+      blame_is_exact(blame, steps, source, left, day, today)
+      blame_is_exact(blame, steps, source, right, day, today)
     }
   }
 }
@@ -123,27 +112,20 @@ proof fn still_exists(steps: [Step], source: Int, id: Int, day: Int, today: Int,
 }
 
 // One day's blame settles that day, and each later one whose value it already includes.
-proof fn blame_decides(
-  blame: Blame,
-  steps: [Step],
-  is_used: [Bool],
-  suspect: Suspect,
-  horizon: Int,
-  today: Day,
-) {
-  require blame.is_done_before(steps.size, steps, is_used, today)
-  require has_ingredients(is_used, steps, 0) and suspect.is_within(steps) and is_used[suspect.input]
+proof fn blame_decides(blame: Blame, steps: [Step], suspect: Suspect, horizon: Int, today: Day) {
+  require blame.is_done_before(steps.size, steps, today)
+  require suspect.is_within(steps)
 
   spec known = blame.known_without(suspect.input, suspect.source)
   claim includes(known, today + horizon) == suspect.is_sole_cause(steps, horizon, today)
   claim every later in today..=Int.max_value() {
     if includes(known, later + horizon) { suspect.is_sole_cause(steps, horizon, later) }
   } by {
-    blame_is_exact(blame, steps, is_used, suspect.source, suspect.input, later + horizon, today)
+    blame_is_exact(blame, steps, suspect.source, suspect.input, later + horizon, today)
     still_exists(steps, suspect.source, suspect.input, later + horizon, today, later)
   }
 
-  blame_is_exact(blame, steps, is_used, suspect.source, suspect.input, today + horizon, today)
+  blame_is_exact(blame, steps, suspect.source, suspect.input, today + horizon, today)
 }
 
 // What `are_sole_causes` keeps true once it has been through the first `done` days.
