@@ -39,6 +39,7 @@ pub fn find(steps: [Step], inputs: [StepId], horizon: Size, days: [Day]) -> List
   claim every at in 0..inputs.size { is_right(result[at], steps, inputs[at], horizon, days) }
 
   short = outline.of(steps, inputs)
+  places = inputs.map(input => short.place_of(input))
   var findings = List<Leak?>.filled(inputs.size, none)
   for done, today in days {
     known = timing.known_on(short.steps, today)
@@ -47,7 +48,7 @@ pub fn find(steps: [Step], inputs: [StepId], horizon: Size, days: [Day]) -> List
         is_right(findings[other], steps, inputs[other], horizon, days[..done + 1])
       }
 
-      lag = lag_needed(known[short.places[at]], today + horizon)
+      lag = lag_needed(known[places[at]], today + horizon)
       finding = with_day(findings[at], today, lag)
       proof one_more_day(findings[at], finding, lag, steps, input, horizon, days, done)
       findings[at] = finding

@@ -12,8 +12,12 @@ import ./step {
 }
 import ./timing { exists }
 
-// `places` has the step that stands for each of those that were asked for.
-pub data Outline { steps: List<Step>, places: List<StepId> }
+pub data Outline { steps: List<Step>, places: Map<StepId, StepId> }
+
+// The step that stands for one of those that were wanted.
+pub fn Outline.place_of(self, id: StepId) -> StepId {
+  @places.get(id) else panic("that step was wanted")
+}
 
 // Whether a step's place in an outline has values on just the days that the step does. An i128
 // holds any day plus any horizon or lag.
@@ -42,11 +46,14 @@ pub spec fn lag_alike(
 
 pub spec fn Outline.stands_for(self, steps: [Step], wanted: [StepId]) -> Bool {
   are_sound(@steps)
-    and @places.size == wanted.size
-    and every at, id in wanted { are_alike(@steps, @places[at], steps, id) }
-    and every other, source in wanted, at, id in wanted {
+    and every id in wanted {
+      @places.get(id) is some(place) and are_alike(@steps, place, steps, id)
+    }
+    and every source in wanted, id in wanted {
       if steps.get(source) is some(:source(_)) {
-        lag_alike(@steps, @places[other], @places[at], steps, source, id)
+        @places.get(source) is some(twin)
+          and @places.get(id) is some(place)
+          and lag_alike(@steps, twin, place, steps, source, id)
       }
     }
 }
@@ -59,7 +66,9 @@ pub fn of(steps: [Step], wanted: [StepId]) -> Outline {
 
   // The second pass drops the steps that the first one found no use for.
   rough = simplified(steps, wanted)
-  simplified(rough.steps, rough.places)
+  fine = simplified(rough.steps, wanted.map(id => rough.place_of(id)))
+  places = Map.of(wanted, id => (id, fine.place_of(rough.place_of(id))))
+  Outline { steps: fine.steps, places }
 }
 
 fn simplified(steps: [Step], wanted: [StepId]) -> Outline {
@@ -101,5 +110,5 @@ fn simplified(steps: [Step], wanted: [StepId]) -> Outline {
     lags_are_kept(places, draft.steps, steps, is_used, source, id)
   }
 
-  Outline { steps: draft.steps, places: wanted.map(id => places[id]) }
+  Outline { steps: draft.steps, places: Map.of(wanted, id => (id, places[id])) }
 }

@@ -26,24 +26,25 @@ test "only the newest of a source's shifts is left" {
     "rolling_mean(shift(month_to_date_sum(north), 7), 28) * shift_months(plan, -1)",
     "shift(north / shift(north, 1) / shift_months(north, 12), 7)",
   )
-  expect outline_of([written])
-    == Outline { steps: [:constant, daily_source(2), shift(1, 7)], places: [2] }
+  short = outline_of([written])
+  expect short.steps == [:constant, daily_source(2), shift(1, 7)] and short.places.values() == [2]
 }
 
 test "stores share their steps only if their sources come out on the same days" {
   short = outline_of(["monthly_total(north)", "monthly_total(east)", "monthly_total(south)"])
-  expect short.steps.size == 5 and short.places == [3, 4, 3]
+  expect short.steps.size == 5 and short.places.values() == [3, 4, 3]
 }
 
 test "a month's total of a plan still waits for its month" {
-  expect outline_of(["monthly_total(plan)", "weekly_total(plan, ending Sunday)"])
-    == Outline { steps: [:constant, :whole(0, :month)], places: [1, 0] }
+  short = outline_of(["monthly_total(plan)", "weekly_total(plan, ending Sunday)"])
+  expect short.steps == [:constant, :whole(0, :month)] and short.places.values() == [1, 0]
 }
 
 test "a source that's wanted stays apart from those that are like it" {
   sales = daily_source(2)
-  expect of([sales, sales, sales, :combine(0, 2), :combine(3, 1)], [4, 1])
-    == Outline { steps: [:constant, sales, sales, :combine(1, 2)], places: [3, 2] }
+  short = of([sales, sales, sales, :combine(0, 2), :combine(3, 1)], [4, 1])
+  expect short.steps == [:constant, sales, sales, :combine(1, 2)]
+  expect short.place_of(4) == 3 and short.place_of(1) == 2
 }
 
 // There are few of each of these, so that steps are often alike.
@@ -76,6 +77,6 @@ test "a step's place in an outline is known as far as the step is" (
   today = on("2027-01-01") + Int(offset)
   for id, known in timing.known_on(steps, today) {
     short = of(steps, [id])
-    expect timing.known_on(short.steps, today)[short.places[0]] == known
+    expect timing.known_on(short.steps, today)[short.place_of(id)] == known
   }
 }

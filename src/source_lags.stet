@@ -254,7 +254,7 @@ fn outlined(steps: [Step], suspects: [Suspect]) -> (List<Step>, List<Suspect>) {
     invariant moved.size == at
       and every done in 0..at { stands_for(short.steps, moved[done], steps, suspects[done]) }
 
-    (input, source) = (short.places[at], short.places[suspects.size + at])
+    (input, source) = (short.place_of(suspect.input), short.place_of(suspect.source))
     moved.push(Suspect { input, source, lag: suspect.lag })
   }
 
