@@ -10,8 +10,8 @@ import ./step {
 }
 import ./timing { Known, includes }
 
-// A source that makes an input late, and has to be lagged by at least `lag` days.
-pub data Suspect { input: StepId, source: StepId, lag: Int = 0 }
+// A source that may be what makes an input late.
+pub data Suspect { input: StepId, source: StepId }
 
 pub spec fn Suspect.is_within(self, steps: [Step]) -> Bool {
   0 <= @input < steps.size and 0 <= @source < steps.size and steps[@source] is :source(_)

@@ -4,6 +4,7 @@ import ./step {
   Step, are_sound, first_read, is_made_from, last_read, older_needs_less, own_wait_is_over,
 }
 import ./timing { exists }
+import ./calendar
 
 // Whether a step's value for `day` exists on `today`, once `shift(source, lag)` has been put in
 // place of every use of `source`.
@@ -23,6 +24,20 @@ pub spec fn exists_if_lagged(
     every used in first_read(steps[id], day)..=last_read(steps[id], day) {
       if is_made_from(steps[id], of) { exists_if_lagged(steps, source, lag, of, used, today) }
     }
+  }
+}
+
+// Whether an input is there for every forecast, once `source` has been lagged.
+pub spec fn mends(
+  steps: [Step],
+  source: Int,
+  lag: Int,
+  input: Int,
+  horizon: Int,
+  days: [calendar.Day],
+) -> Bool {
+  every today in days {
+    exists_if_lagged(steps, source, lag, input, today + horizon, today)
   }
 }
 

@@ -39,6 +39,17 @@ pub spec fn is_enough(steps: [Step], suspect: Suspect, lag: Int, horizon: Int, t
   exists(steps, suspect.source, newest - lag, today)
 }
 
+// Whether some forecast needs all of a lag.
+pub spec fn is_called_for(
+  steps: [Step],
+  suspect: Suspect,
+  lag: Int,
+  horizon: Int,
+  days: [Day],
+) -> Bool {
+  lag > 0 and any today in days { not is_enough(steps, suspect, lag - 1, horizon, today) }
+}
+
 pub spec fn is_smallest(
   steps: [Step],
   suspect: Suspect,
@@ -52,12 +63,17 @@ pub spec fn is_smallest(
 
 // Raises each suspect's lag until it's enough for all of the forecast days. They're searched
 // together, so that a step that they share is only worked out once for each day of a source.
-pub fn smallest_lags(steps: [Step], suspects: [Suspect], horizon: Size, days: [Day]) -> List<Int> {
+pub fn raise_lags(steps: [Step], edit lags: Map<Suspect, Int>, horizon: Size, days: [Day]) {
   proved require are_sound(steps)
-  proved require every suspect in suspects { depends_on(steps, suspect.input, suspect.source) }
-  claim result.size == suspects.size
-  claim every at, suspect in suspects { is_smallest(steps, suspect, result[at], horizon, days) }
+  proved require every suspect, lag in lags {
+    depends_on(steps, suspect.input, suspect.source)
+      and is_called_for(steps, suspect, lag, horizon, days)
+  }
 
+  claim every suspect: Suspect { lags.has(suspect) == (old lags).has(suspect) }
+  claim every suspect, lag in lags { is_smallest(steps, suspect, lag, horizon, days) }
+
+  suspects = lags.keys()
   var routes = no_routes(), searches = List<Search>()
   for at, suspect in suspects {
     invariant searches.size == at and are_routes(routes.steps)
@@ -70,7 +86,7 @@ pub fn smallest_lags(steps: [Step], suspects: [Suspect], horizon: Size, days: [D
       route_lasts(before, routes.steps, searches[done].place, steps, suspects[done])
     }
 
-    var search = Search { source: steps[suspect.source], place, lag: suspect.lag }
+    var search = Search { source: steps[suspect.source], place, lag: lags[suspect] }
     search.aim(days)
     searches.push(search)
   }
@@ -99,9 +115,10 @@ pub fn smallest_lags(steps: [Step], suspects: [Suspect], horizon: Size, days: [D
     }
   }
 
-  searches.map(search => search.lag)
+  for at, suspect in suspects { lags[suspect] = searches[at].lag }
 }
 
+// How far one suspect's lag has been raised.
 type Search {
   source: Step,
   place: StepId,  // The input's step among the routes.
@@ -164,7 +181,7 @@ fn add_route(edit routes: Draft, steps: [Step], suspect: Suspect) -> StepId {
   claim are_routes(routes.steps) and (old routes.steps).is_prefix_of(routes.steps)
   claim stands_for(routes.steps, result, steps, suspect)
 
-  Suspect { input, source, .. } = suspect
+  Suspect { input, source } = suspect
   is_used = used_by(steps, [input])
   var places = List<StepId>()
   places.reserve(input + 1)

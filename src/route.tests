@@ -7,7 +7,9 @@ fn lags(formulas: [Str], dates: [Str]) -> List<Int> {
   for at, formula in formulas { text.add("c{at} = {formula}\ninput c{at}\n") }
   file = definitions.read(text)
   suspects = file.inputs.map(input => Suspect { input: input.step, source: 0 })
-  smallest_lags(file.steps, suspects, 0, dates.map(date => on(date)))
+  var found = Map.of(suspects, suspect => (suspect, 1))
+  raise_lags(file.steps, edit found, 0, dates.map(date => on(date)))
+  found.values()
 }
 
 test "each input's newest use of the source decides its lag" {

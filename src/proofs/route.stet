@@ -190,26 +190,13 @@ proof fn route_is_right(
   require suspect.input < places.size and is_used[suspect.input]
   claim stands_for(routes, places[suspect.input], steps, suspect)
 
-  Suspect { input, source, .. } = suspect
+  Suspect { input, source } = suspect
   places_are_right(places, routes, steps, is_used, source, input, 0)
   prove every day: i128 {
     reach(routes, places[input], day) == newest_read(steps, source, input, day)
   } by {
     places_are_right(places, routes, steps, is_used, source, input, day)
   }
-}
-
-// Whether a lag has only been raised as far as some forecast needs.
-pub spec fn is_called_for(
-  steps: [Step],
-  suspect: Suspect,
-  lag: Int,
-  horizon: Int,
-  days: [Day],
-) -> Bool {
-  lag == suspect.lag
-    or (lag > suspect.lag
-      and any today in days { not is_enough(steps, suspect, lag - 1, horizon, today) })
 }
 
 spec fn Search.is_aimed(self, days: [Day]) -> Bool {
@@ -281,7 +268,7 @@ proof fn stays_on_track(
   require after.has_advanced(before, last_served, days)
   claim after.is_on_track(steps, suspect, horizon, days)
 
-  Suspect { input, source, .. } = suspect
+  Suspect { input, source } = suspect
   today = days[before.done]
   published = newest - before.lag
   prove exists(steps, source, published, today) and not exists(steps, source, published + 1, today)

@@ -1,48 +1,49 @@
 part of source_lags
 
-spec fn Candidate.is_within(self, file: Definitions) -> Bool {
-  0 <= @at < file.inputs.size
-    and file.columns.has(@source)
-    and @suspect.input == file.inputs[@at].step
-    and @suspect.source == @source.step
-    and @suspect.is_within(file.steps)
-    and depends_on(file.steps, @suspect.input, @suspect.source)
-}
-
-// Whether the derivation for `today` names just this source, and shows that it needs all of its
-// lag.
-spec fn Candidate.is_shown(self, file: Definitions, today: Int) -> Bool {
-  Suspect { input, source, lag } = @suspect
-  is_named_alone(file, input, source, today)
-    and lag > 0
-    and not exists_if_lagged(file.steps, source, lag - 1, input, today + file.horizon, today)
-}
-
-spec fn can_search(steps: [Step], suspects: [Suspect]) -> Bool {
-  are_sound(steps) and every suspect in suspects {
-    suspect.is_within(steps) and depends_on(steps, suspect.input, suspect.source)
+// Whether `found` is the one source that the derivation for `today` names, with a lag that this day
+// needs all of.
+spec fn is_right_for_day(found: SourceLag?, file: Definitions, input: Int, today: Int) -> Bool {
+  match found {
+    some(SourceLag { source, lag }) => file.columns.has(source)
+      and is_named_alone(file, input, source.step, today)
+      and depends_on(file.steps, input, source.step)
+      and lag > 0
+      and not exists_if_lagged(file.steps, source.step, lag - 1, input, today + file.horizon, today)
+    none => every source in file.columns { not is_named_alone(file, input, source.step, today) }
   }
 }
 
-// Whether `twin` is a suspect as it stands in an outline.
-spec fn stands_for(short: [Step], twin: Suspect, steps: [Step], suspect: Suspect) -> Bool {
-  twin.lag == suspect.lag
-    and outline.lag_alike(short, twin.source, twin.input, steps, suspect.source, suspect.input)
+spec fn are_all_sources(sources: [Column], file: Definitions) -> Bool {
+  every source in sources { file.columns.has(source) and is_source(file, source.step) }
+    and every column in file.columns {
+      if is_source(file, column.step) { sources.has(column) }
+    }
 }
 
-spec fn is_sole_cause(steps: [Step], suspect: Suspect, horizon: Int, days: [Day]) -> Bool {
-  every today in days { suspect.is_sole_cause(steps, horizon, today) }
+spec fn are_drawn_on(sources: [Column], file: Definitions, input: Int) -> Bool {
+  every source in sources {
+    file.columns.has(source)
+      and is_source(file, source.step)
+      and depends_on(file.steps, input, source.step)
+  }
+    and every column in file.columns {
+      if is_source(file, column.step) and depends_on(file.steps, input, column.step) {
+        sources.has(column)
+      }
+    }
 }
 
-spec fn is_answer(found: Int?, steps: [Step], suspect: Suspect, horizon: Int, days: [Day]) -> Bool {
-  lag = found else return not is_sole_cause(steps, suspect, horizon, days)
-  is_sole_cause(steps, suspect, horizon, days)
-    and route.is_smallest(steps, suspect, lag, horizon, days)
-}
-
-spec fn has_no_candidate(file: Definitions, input: Int, finding: Leak?) -> Bool {
-  leak = finding else return true
-  every source in file.columns { not is_named_alone(file, input, source.step, leak.worst_day) }
+// Whether an input's worst day has been looked at, and any source that it names is to be searched.
+spec fn is_started(
+  found: SourceLag?,
+  starting_lags: Map<Suspect, Int>,
+  file: Definitions,
+  input: Column,
+  finding: Leak?,
+) -> Bool {
+  leak = finding else return found is none
+  is_right_for_day(found, file, input.step, leak.worst_day)
+    and if found is some(one_day) { starting_lags.has(suspect_of(input, one_day.source)) }
 }
 
 spec fn is_late_alone(trace: Trace, sources: [Column], source: Int, today: Int) -> Bool {
@@ -76,6 +77,28 @@ proof fn named_is_drawn_on(file: Definitions, input: Int, source: Int, today: In
   }
 }
 
+// A derivation names just the sources that its trace is waiting for.
+proof fn named_are_late(file: Definitions, trace: Trace, drawn_on: [Column], today: Int) {
+  require trace.steps == file.steps and trace.day == today + file.horizon
+  require are_drawn_on(drawn_on, file, trace.id)
+  claim every column in file.columns {
+    is_named_alone(file, trace.id, column.step, today)
+      == (drawn_on.has(column)
+        and is_late_alone(trace, drawn_on, column.step, today)
+        and any other in drawn_on { other.step != column.step })
+  }
+
+  prove every column in file.columns {
+    if is_named(file, trace.id, column.step, today) { drawn_on.has(column) }
+  } by {
+    named_is_drawn_on(file, trace.id, column.step, today)
+  }
+
+  prove every source in drawn_on {
+    is_named(file, trace.id, source.step, today) != trace.has_waited(source.step, today)
+  }
+}
+
 proof fn lagged_figures_exist(
   steps: [Step],
   source: Int,
@@ -100,110 +123,5 @@ proof fn lagged_figures_exist(
     }
   } by {
     lagged_figures_exist(steps, source, lag, of, next, used, today)
-  }
-}
-
-// The two things that `blame` and `route` work out: that nothing else is late, and that the newest
-// figure that's read from the lagged source is published.
-spec fn has_both_parts(
-  steps: [Step],
-  source: Int,
-  lag: Int,
-  id: Int,
-  day: Int,
-  today: Int,
-) -> Bool {
-  exists_without(steps, source, id, day, today)
-    and if depends_on(steps, id, source) {
-      exists(steps, source, route.newest_read(steps, source, id, day) - lag, today)
-    }
-}
-
-proof fn parts_decide(steps: [Step], source: Int, lag: Int, id: Int, day: Int, today: Int) {
-  require are_sound(steps) and 0 <= id < steps.size
-  decreases id
-  claim exists_if_lagged(steps, source, lag, id, day, today)
-    == has_both_parts(steps, source, lag, id, day, today)
-
-  if id == source { return }
-  step = steps[id]
-  newest = last_read(step, day)
-  lagged.last_read_decides(steps, source, lag, id, day, today)
-  match step {
-    :constant | :source(_) => {}
-    :window(of, _) | :months_ago(of, _) | :whole(of, _) | :to_date(of, _) => {
-      parts_decide(steps, source, lag, of, newest, today)
-    }
-    :combine(left, right) => {
-      parts_decide(steps, source, lag, left, day, today)
-      parts_decide(steps, source, lag, right, day, today)
-    }
-  }
-}
-
-proof fn mends_by_parts(
-  short: [Step],
-  twin: Suspect,
-  file: Definitions,
-  candidate: Candidate,
-  lag: i128,
-  days: [Day],
-) {
-  spec suspect = candidate.suspect
-
-  require candidate.is_within(file)
-    and are_sound(short)
-    and stands_for(short, twin, file.steps, suspect)
-  require every day in days { Int.min_value() <= day <= Int.max_value() }
-
-  claim mends(file, suspect.input, suspect.source, lag, days)
-    == (is_sole_cause(short, twin, file.horizon, days)
-      and every today in days { route.is_enough(short, twin, lag, file.horizon, today) })
-
-  prove every today in days {
-    exists_if_lagged(file.steps, suspect.source, lag, suspect.input, today + file.horizon, today)
-      == (twin.is_sole_cause(short, file.horizon, today)
-        and route.is_enough(short, twin, lag, file.horizon, today))
-  } by {
-    parts_decide(short, twin.source, lag, twin.input, today + file.horizon, today)
-  }
-}
-
-// What's found in the outline is right for the file.
-proof fn answer_is_right(
-  found: Int?,
-  short: [Step],
-  twin: Suspect,
-  file: Definitions,
-  candidate: Candidate,
-  finding: Leak?,
-  days: [Day],
-) {
-  spec suspect = candidate.suspect
-
-  require candidate.is_within(file)
-    and are_sound(short)
-    and stands_for(short, twin, file.steps, suspect)
-  require every day in days { Int.min_value() <= day <= Int.max_value() }
-  require finding is some(leak)
-    and days.has(leak.worst_day)
-    and candidate.is_shown(file, leak.worst_day)
-  require is_answer(found, short, twin, file.horizon, days) and (found else 0) <= Int.max_value()
-
-  claim is_right(
-    found.map(lag => SourceLag { source: candidate.source, lag }),
-    file,
-    suspect.input,
-    finding,
-    days,
-  )
-
-  if found is some(lag) {
-    mends_by_parts(short, twin, file, candidate, lag, days)
-    mends_by_parts(short, twin, file, candidate, lag - 1, days)
-  } else {
-    prove every lag: Int { not mends(file, suspect.input, suspect.source, lag, days) } by {
-      mends_by_parts(short, twin, file, candidate, lag, days)
-    }
   }
 }
