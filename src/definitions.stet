@@ -1,11 +1,12 @@
 // Reads the analyst's file, which has one statement on each line.
 import scan { Scanner }
-import ./calendar { Day, Weekday }
+import ./calendar { Day }
 import ./formula
 import ./ingredients { Trace }
-import ./schedule { DayOfMonth, Schedule, Weekdays }
+import ./schedule { Schedule }
 import ./step { Publication, Step, StepId, are_sound, used_by }
 import ./timing
+import ./timetable
 import ./words { Count }
 
 // A source or a derived column. It owns the steps from `first_step` to `step`, which is its value.
@@ -147,15 +148,15 @@ fn Reader.read_statement(edit self, statement: Str, line_number: Int) {
     @read_column(edit line, statement, line_number)
   } else if words.eat(edit line, "source") {
     name = @read_new_name(edit line)
-    @steps.push(:source(read_publication(edit line)))
+    @steps.push(:source(timetable.read_publication(edit line)))
     @define(name, statement, line_number, @steps.size - 1)
   } else if words.eat(edit line, "input") {
     @read_inputs(edit line)
   } else if words.eat(edit line, "forecast") {
     if @forecast is not none { fail line.error_at(0, "a file can only have one forecast") }
-    horizon = read_days(edit line)
-    expect_word(edit line, "ahead")
-    @forecast = (horizon, read_schedule(edit line) else :daily)
+    horizon = words.days(edit line)
+    words.expect_word(edit line, "ahead")
+    @forecast = (horizon, timetable.read_schedule(edit line) else :daily)
   } else {
     fail line.error_at(0, "expected `forecast`, `source`, `input` or `NAME = FORMULA`")
   }
@@ -244,102 +245,4 @@ fn Reader.read_inputs(edit self, edit line: Scanner) {
       @columns.get(name) else fail line.error_at(at, "{name} isn't defined above this line")
     if not line.eat_token(",") { return }
   }
-}
-
-// There's no default, since a delay that was forgotten would hide leaks.
-fn read_publication(edit line: Scanner) -> Publication {
-  if words.eat(edit line, "delay") {
-    return :periodic(:day, read_days(edit line), read_release(edit line))
-  }
-
-  if words.eat(edit line, "weekly") {
-    ending = words.week_ending(edit line)
-    expect_word(edit line, "delay")
-    return :periodic(:week(ending), read_days(edit line), read_release(edit line))
-  }
-
-  if words.eat(edit line, "monthly") {
-    expect_word(edit line, "delay")
-    return :periodic(:month, read_days(edit line), read_release(edit line))
-  }
-
-  if not words.eat(edit line, "known") {
-    at = words.next_offset(edit line)
-    fail line.error_at(
-      at,
-      "expected `delay N days`, `weekly ending Sunday delay N days`, `monthly delay N days`, "
-        + "`known N days ahead` or `known in advance`",
-    )
-  }
-
-  if words.eat(edit line, "in") {
-    expect_word(edit line, "advance")
-    refuse_release(edit line, "a source that's known in advance can't have release days")
-    return :in_advance
-  }
-
-  notice = read_days(edit line)
-  expect_word(edit line, "ahead")
-  :periodic(:day, -notice, read_release(edit line))
-}
-
-fn read_release(edit line: Scanner) -> Schedule {
-  if not words.eat(edit line, "released") { return :daily }
-  at = words.next_offset(edit line)
-  released = read_schedule(edit line) else fail line.error_at(
-    at,
-    "expected a schedule, such as `every Tuesday` or `on day 20 of each month`",
-  )
-  refuse_release(edit line, "a source can only have one `released`")
-  released
-}
-
-fn refuse_release(edit line: Scanner, problem: Str) {
-  at = words.next_offset(edit line)
-  if words.eat(edit line, "released") { fail line.error_at(at, problem) }
-}
-
-// Returns none if no schedule begins here.
-fn read_schedule(edit line: Scanner) -> Schedule? {
-  if words.eat(edit line, "every") {
-    if words.eat(edit line, "day") { return :daily }
-    return :weekly(read_weekdays(edit line))
-  }
-
-  if not words.eat(edit line, "on") { return none }
-  expect_word(edit line, "day")
-  at = words.next_offset(edit line)
-  nth = DayOfMonth.of(words.count(edit line))
-    else fail line.error_at(at, "expected a day from 1 to 31")
-  for keyword in ["of", "each", "month"] { expect_word(edit line, keyword) }
-  :monthly(nth)
-}
-
-fn read_weekdays(edit line: Scanner) -> Weekdays {
-  // A forecast day that was lost would go unchecked, and a release day that was added would hide
-  // leaks.
-  claim if succeeds {
-    every weekday: Weekday {
-      result[Int(weekday)] == any words.weekday returned read { read == weekday }
-    }
-  }
-
-  var is_listed = [false; 7]
-  is_listed[Int(words.weekday(edit line, "expected `day`, or a weekday such as `Monday`"))] = true
-  while line.eat_token(",") {
-    is_listed[Int(words.weekday(edit line, "expected a weekday such as `Monday`"))] = true
-  }
-
-  is_listed
-}
-
-fn read_days(edit line: Scanner) -> Count {
-  days = words.count(edit line)
-  if not words.eat(edit line, "day") { expect_word(edit line, "days") }
-  days
-}
-
-fn expect_word(edit line: Scanner, keyword: Str) {
-  at = words.next_offset(edit line)
-  if not words.eat(edit line, keyword) { fail line.error_at(at, "expected `{keyword}`") }
 }

@@ -28,6 +28,11 @@ pub fn eat(edit line: Scanner, keyword: Str) -> Bool {
   true
 }
 
+pub fn expect_word(edit line: Scanner, keyword: Str) {
+  at = next_offset(edit line)
+  if not eat(edit line, keyword) { fail line.error_at(at, "expected `{keyword}`") }
+}
+
 // The offset of what comes next, for pointing at it in an error.
 pub fn next_offset(edit line: Scanner) -> Size {
   _ = line.skip_to_token()
@@ -68,4 +73,11 @@ pub fn count(edit line: Scanner) -> Count {
 
 pub fn signed_count(edit line: Scanner) -> Int {
   if line.eat_token("-") { -count(edit line) } else { count(edit line) }
+}
+
+// Reads `7 days` or `1 day`.
+pub fn days(edit line: Scanner) -> Count {
+  number = count(edit line)
+  if not eat(edit line, "day") { expect_word(edit line, "days") }
+  number
 }
