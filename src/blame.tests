@@ -1,9 +1,9 @@
-import ./definitions
 import ./helpers { on }
+import ./reader
 
 // The sources that are each the only thing that makes a formula late.
 fn sole_causes(formula: Str, dates: [Str]) -> List<Text> {
-  file = definitions.read("""
+  file = reader.read("""
     forecast 0 days ahead
     source sales delay 2 days
     source returns delay 5 days

@@ -1,7 +1,8 @@
 import ./helpers { on }
+import ./reader
 
 fn explained(formula: Str, today: Str = "2027-03-10") -> List<Text> {
-  file = definitions.read("""
+  file = reader.read("""
     forecast 0 days ahead
     source sales delay 2 days
     source visits delay 5 days

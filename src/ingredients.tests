@@ -1,9 +1,9 @@
-import ./definitions
 import ./helpers { on }
+import ./reader
 
 // The dates of the source that a formula's value for `day` draws on, and when that value exists.
 fn traced(formula: Str, day: Str, publication: Str = "delay 2 days") -> Text {
-  file = definitions.read("forecast 0 days ahead\nsource s {publication}\nx = {formula}\ninput x")
+  file = reader.read("forecast 0 days ahead\nsource s {publication}\nx = {formula}\ninput x")
   found = trace(file.steps, file.inputs[0].step, on(day))
   available = found.available_on().map(date => calendar.format(date)) else "any day"
   "{format(found.dates(0))}; {available}"

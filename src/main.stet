@@ -5,6 +5,7 @@ import system
 import time
 import ./definitions { Definitions }
 import ./listing
+import ./reader
 import ./verdicts
 
 // Finds forecast inputs that use information which wasn't there on the day of the forecast.
@@ -29,7 +30,7 @@ type Trouble { message: Text }
 
 fn load(file: cli.File) -> Definitions {
   text = io.read_text(file.path()) catch e { fail Trouble { message: "{e.unquoted()}" } }
-  definitions.read(text) catch e {
+  reader.read(text) catch e {
     place = if e.at is some(at) { ":{at.line}:{at.column}" } else { "" }
     fail Trouble { message: "{file.text()}{place}: {e.message}" }
   }

@@ -1,10 +1,10 @@
 // Tries the checker on generated files, and compares its reports with the slow model's in model/.
 import time { Date }
-import ./definitions
 import ./listing
 import ./model/answers
 import ./model/dates { Nth, Schedule, Weekday, plus }
 import ./model/world { Derived, Formula, Offset, World, input_line, source_count }
+import ./reader
 import ./verdicts
 
 // Days since 2027-01-01. These take in a leap day.
@@ -24,12 +24,12 @@ fn World.inputs(self, picks: Picks) -> List<Int> {
 
 test "every column's dates match the model" (world: World, offset: Today) {
   today = date_of(offset)
-  file = definitions.read("{world.text()}input c{world.last()}")
+  file = reader.read("{world.text()}input c{world.last()}")
   expect listing.dates(file, today.day_number()) == answers.listing(world, today)
 }
 
 fn expect_same_day(world: World, inputs: [Int], today: Date) {
-  report = verdicts.check(definitions.read(world.text() + input_line(inputs)), today.day_number())
+  report = verdicts.check(reader.read(world.text() + input_line(inputs)), today.day_number())
   expect report.text
     == answers.report(world, Set.of(inputs).keys(), [today], ", for the forecast made on {today}")
   expect report.has_leaks == inputs.any(input => answers.is_late(world, input, today, 0))
@@ -64,7 +64,7 @@ test "every way to nest three functions matches the model, around a leap day" {
 // The report for a schedule's whole 400 years.
 
 fn expect_same_schedule(world: World, inputs: [Int], schedule: Schedule) {
-  report = verdicts.check(definitions.read(world.text(schedule) + input_line(inputs)), none)
+  report = verdicts.check(reader.read(world.text(schedule) + input_line(inputs)), none)
   expect report.text == answers.report(world, inputs, schedule.days())
   expect report.has_leaks == report.text.contains("LEAK")
 }
@@ -141,8 +141,8 @@ test "a source's lag matches the model, on a whole schedule" (
 // What a change to a file does to its report.
 
 test "release days never make a column available sooner" (world: World, offset: Today) {
-  released = definitions.read("{world.text()}input c0")
-  plain = definitions.read("{World { ..world, releases: [none; source_count] }.text()}input c0")
+  released = reader.read("{world.text()}input c0")
+  plain = reader.read("{World { ..world, releases: [none; source_count] }.text()}input c0")
   today = date_of(offset).day_number()
   for column in plain.columns {
     sooner = plain.trace(column, today).available_on()
@@ -171,7 +171,7 @@ test "the suggested shift mends a leak, and a shorter one doesn't" (
 }
 
 fn lag_after_shift(text: Str, column: Int, days: Int) -> Int {
-  lag_in(verdicts.check(definitions.read("{text}x = shift(c{column}, {days})\ninput x"), none))
+  lag_in(verdicts.check(reader.read("{text}x = shift(c{column}, {days})\ninput x"), none))
 }
 
 // The lag that a report suggests, or 0 if it has no leak.
@@ -189,7 +189,7 @@ test "pasting in a source's shift mends a leak, and a shorter one doesn't" (
   set_time_limit(120s)
   schedule = each(Schedule.day_of_month(nth), :weekdays(weekday, []))
   text = world.text(schedule) + "source plan known in advance\nx = c{world.last()} * plan\ninput x"
-  report = verdicts.check(definitions.read(text), none).text
+  report = verdicts.check(reader.read(text), none).text
   arguments = (report.cut_text("put shift(").1 else return).cut(')').0
   (source, some(number)) = arguments.cut_text(", ") else panic("a shift has two arguments")
   lag = number.to_int() else panic("a lag is a number")
@@ -203,7 +203,7 @@ fn leaks_after_pasting(text: Str, source: Str, lag: Int) -> Bool {
     "{name}={formula.replace(source, "shift({source}, {lag})")}"
   })
 
-  verdicts.check(definitions.read(lines.join("\n")), none).has_leaks
+  verdicts.check(reader.read(lines.join("\n")), none).has_leaks
 }
 
 test "columns that no input uses change no verdict or lag" (
@@ -233,7 +233,7 @@ fn with_spare_names(line: Str) -> Text {
 }
 
 fn checked_paragraphs(text: Str) -> List<Text> {
-  report = verdicts.check(definitions.read(text), none).text
+  report = verdicts.check(reader.read(text), none).text
   report.split_text("\n\n")
     .filter(part => not part.starts_with("Not checked"))
     .map(part => "{part}")

@@ -1,7 +1,7 @@
 import ./calendar { Period }
-import ./definitions
 import ./formula { shift }
 import ./helpers { daily_source, on }
+import ./reader
 import ./step { Span }
 
 fn outline_of(formulas: [Str]) -> Outline {
@@ -15,7 +15,7 @@ fn outline_of(formulas: [Str]) -> Outline {
 
     """
   for at, written in formulas { text.add("c{at} = {written}\ninput c{at}\n") }
-  file = definitions.read(text)
+  file = reader.read(text)
   of(file.steps, file.inputs.map(input => input.step))
 }
 

@@ -1,11 +1,11 @@
-import ./definitions
 import ./helpers { daily_source, on }
+import ./reader
 
 // The lag of sales that each formula needs.
 fn lags(formulas: [Str], dates: [Str]) -> List<Int> {
   var text = "forecast 0 days ahead\nsource sales delay 4 days\nsource plan known in advance\n"
   for at, formula in formulas { text.add("c{at} = {formula}\ninput c{at}\n") }
-  file = definitions.read(text)
+  file = reader.read(text)
   suspects = file.inputs.map(input => Suspect { input: input.step, source: 0 })
   var found = Map.of(suspects, suspect => (suspect, 1))
   raise_lags(file.steps, edit found, 0, dates.map(date => on(date)))

@@ -1,9 +1,10 @@
 import ./helpers { on }
+import ./reader
 import ./verdicts
 
 // What a report's first leak suggests, as the input's shift and then any source's.
 fn shifts(formula: Str, schedule: Str, only_day: Day? = none) -> List<Text> {
-  file = definitions.read("""
+  file = reader.read("""
     forecast 0 days ahead {schedule}
     source sales delay 10 days
     source prices monthly delay 15 days
