@@ -1,6 +1,7 @@
 // Reads a column's formula, such as `rolling_mean(shift(sales, 7), 28) / 2`, into steps.
 import scan { Scanner }
 import ./calendar { Weekday }
+import ./definitions { Column }
 import ./step { Span, Step, StepId, are_sound, depends_on }
 import ./timing
 import ./words
@@ -50,8 +51,8 @@ fn function_named(name: Str) -> Function? {
   plain_function(name)
 }
 
-pub spec fn can_build_on(steps: [Step], names: Map<Text, StepId>) -> Bool {
-  are_sound(steps) and every _, id in names { 0 <= id < steps.size }
+pub spec fn can_build_on(steps: [Step], columns: Map<Text, Column>) -> Bool {
+  are_sound(steps) and every _, column in columns { column.is_within(steps) }
 }
 
 // Whether `value` depends on all that's been read: each name that was looked up, and each step that
@@ -62,35 +63,35 @@ pub spec fn keeps_everything(steps: [Step], value: Int, first_step: Int) -> Bool
     and every id in first_step..steps.size { depends_on(steps, value, id) }
 }
 
-// Adds a formula's steps, and returns the one that gives its value. `names` has the step of each
-// source and column that it may use.
-pub fn read(edit line: Scanner, edit steps: List<Step>, names: Map<Text, StepId>) -> StepId {
+// Adds a formula's steps, and returns the one that gives its value. `columns` has the sources and
+// columns that it may use.
+pub fn read(edit line: Scanner, edit steps: List<Step>, columns: Map<Text, Column>) -> StepId {
   max_depth 200
-  proved require can_build_on(steps, names)
+  proved require can_build_on(steps, columns)
   claim if succeeds { are_sound(steps) and (old steps).is_prefix_of(steps) }
   claim if succeeds { keeps_everything(steps, result, old steps.size) }
 
   // Arithmetic needs both of its sides, so the order of operations makes no difference to timing.
-  var value = read_operand(edit line, edit steps, names)
+  var value = read_operand(edit line, edit steps, columns)
   while line.eat_token("+") or line.eat_token("-") or line.eat_token("*") or line.eat_token("/") {
     invariant are_sound(steps) and (old steps).is_prefix_of(steps)
     invariant keeps_everything(steps, value, old steps.size)
 
-    right = read_operand(edit line, edit steps, names)
+    right = read_operand(edit line, edit steps, columns)
     value = add(edit steps, :combine(value, right))
   }
 
   value
 }
 
-fn read_operand(edit line: Scanner, edit steps: List<Step>, names: Map<Text, StepId>) -> StepId {
-  proved require can_build_on(steps, names)
+fn read_operand(edit line: Scanner, edit steps: List<Step>, columns: Map<Text, Column>) -> StepId {
+  proved require can_build_on(steps, columns)
   claim if succeeds { are_sound(steps) and (old steps).is_prefix_of(steps) }
   claim if succeeds { keeps_everything(steps, result, old steps.size) }
 
   _ = line.eat_token("-")
   if line.eat_token("(") {
-    value = read(edit line, edit steps, names)
+    value = read(edit line, edit steps, columns)
     line.expect_token(")")
     return value
   }
@@ -107,32 +108,33 @@ fn read_operand(edit line: Scanner, edit steps: List<Step>, names: Map<Text, Ste
     fail line.error_at(at, "expected a name, a number or a function")
   }
 
-  if not line.eat_token("(") { return look_up(name, names, line, at) }
+  if not line.eat_token("(") { return look_up(name, columns, line, at) }
 
   function = function_named(name) else fail line.error_at(at, "there's no function called {name}")
-  value = read_arguments(function, edit line, edit steps, names)
+  value = read_arguments(function, edit line, edit steps, columns)
   line.expect_token(")")
   value
 }
 
-fn look_up(name: Str, names: Map<Text, StepId>, line: Scanner, at: Size) -> StepId {
-  claim succeeds == names.has(name)
-  claim if succeeds { names.get(name) == result }
+fn look_up(name: Str, columns: Map<Text, Column>, line: Scanner, at: Size) -> StepId {
+  claim succeeds == columns.has(name)
+  claim if succeeds { columns.get(name)?.step == result }
 
-  names.get(name) else fail line.error_at(at, "{name} isn't defined above this line")
+  column = columns.get(name) else fail line.error_at(at, "{name} isn't defined above this line")
+  column.step
 }
 
 fn read_arguments(
   function: Function,
   edit line: Scanner,
   edit steps: List<Step>,
-  names: Map<Text, StepId>,
+  columns: Map<Text, Column>,
 ) -> StepId {
-  proved require can_build_on(steps, names)
+  proved require can_build_on(steps, columns)
   claim if succeeds { are_sound(steps) and (old steps).is_prefix_of(steps) }
   claim if succeeds { keeps_everything(steps, result, old steps.size) }
 
-  var of = read(edit line, edit steps, names)
+  var of = read(edit line, edit steps, columns)
   match function {
     :shift => {
       line.expect_token(",")
@@ -155,7 +157,7 @@ fn read_arguments(
       loop {
         invariant keeps_everything(steps, of, old steps.size)
 
-        other = read(edit line, edit steps, names)
+        other = read(edit line, edit steps, columns)
         of = add(edit steps, :combine(of, other))
         if not line.eat_token(",") { return of }
       }

@@ -1,9 +1,13 @@
 import ./helpers { daily_source }
 
+fn named(name: Str, step: StepId) -> (Text, Column) {
+  (name, Column { name, line: 1, statement: "", first_step: step, step })
+}
+
 // The steps that a formula adds, where sales is step 0 and price is step 1.
 fn steps_of(text: Str) -> List<Step> {
   var steps: List<Step> = [daily_source(2), :source(:in_advance)], line = scan.new(text)
-  _ = read(edit line, edit steps, Map.of_pairs([("sales", 0), ("price", 1)]))
+  _ = read(edit line, edit steps, Map.of_pairs([named("sales", 0), named("price", 1)]))
   line.expect_end()
   steps.split_off(2)
 }

@@ -14,15 +14,11 @@ type Reader {
   forecast: (Count, Schedule)? = none,
   steps: List<Step> = [],
   columns: Map<Text, Column> = Map(),
-  values: Map<Text, StepId> = Map(),
   inputs: Map<Text, Column> = Map(),
 }
 
 spec fn Reader.is_sound(self) -> Bool {
-  formula.can_build_on(@steps, @values)
-    and every name, column in @columns {
-      column.is_within(@steps) and @values.get(name) == column.step
-    }
+  formula.can_build_on(@steps, @columns)
     and every name, input in @inputs { @columns.get(name) == input }
 }
 
@@ -142,7 +138,7 @@ fn Reader.read_column(edit self, edit line: Scanner, statement: Str, line_number
   first_step = @steps.size
   name = @read_new_name(edit line)
   line.expect_token("=")
-  value = formula.read(edit line, edit @steps, @values)
+  value = formula.read(edit line, edit @steps, @columns)
 
   // A column that only renames another still needs a step of its own.
   if value < first_step { _ = formula.add(edit @steps, formula.shift(value, 0)) }
@@ -173,7 +169,6 @@ fn Reader.define(edit self, name: Str, statement: Str, line: Int, first_step: St
   claim @is_sound() and @keeps(old self)
 
   step = @steps.size - 1
-  @values[name] = step
   @columns[name] = Column {
     name,
     line,
