@@ -1,6 +1,7 @@
 #!/bin/sh
 # Runs large files through the built program, $PROGRAM.
 set -eu
+. "$(dirname "$0")/helpers.sh"
 
 # 1,000 inputs, of which those that use this month's total or last month's are leaks.
 awk 'BEGIN {
@@ -8,12 +9,10 @@ awk 'BEGIN {
   for (i = 0; i < 1000; i++)
     printf "c%d = rolling_mean(shift(sales, %d), 28) / shift_months(monthly_total(sales), %d)\ninput c%d\n", i, 9 + i, i % 10, i
 }' > wide
-code=0
-"$PROGRAM" check wide > out || code=$?
-[ "$code" = 1 ]
-grep -qxF '200 leaks in 1,000 inputs.' out
-"$PROGRAM" dates wide --on 2027-03-01 > out
-grep -qxF 'c999: available on 2026-07-02, in time' out
+expect_exit 1 check wide
+expect_line '200 leaks in 1,000 inputs.'
+expect_exit 0 dates wide --on 2027-03-01
+expect_line 'c999: available on 2026-07-02, in time'
 
 # Each column uses the one before it twice, so there are 2^2000 ways down to the source.
 awk 'BEGIN {
@@ -21,10 +20,8 @@ awk 'BEGIN {
   for (i = 1; i <= 2000; i++) printf "c%d = c%d + shift(c%d, -1)\n", i, i - 1, i - 1
   print "input c2000"
 }' > deep
-code=0
-"$PROGRAM" check deep > out || code=$?
-[ "$code" = 1 ]
-grep -qF 'shift(c2000, 2000)' out
+expect_exit 1 check deep
+expect_text 'shift(c2000, 2000)'
 
 # The largest numbers, on the last date that can be asked for.
 cat > far <<'END'
@@ -33,12 +30,10 @@ source sales delay 100000 days
 far = shift_months(rolling_mean(shift(sales, -100000), 100000), -100000)
 input far
 END
-code=0
-"$PROGRAM" check far --on 9999-12-31 > out || code=$?
-[ "$code" = 1 ]
-grep -qF 'Smallest extra lag' out
-"$PROGRAM" dates far --on 9999-12-31 > out
-grep -qxF 'sales: available on 10547-07-31, 200,000 days too late' out
+expect_exit 1 check far --on 9999-12-31
+expect_text 'Smallest extra lag'
+expect_exit 0 dates far --on 9999-12-31
+expect_line 'sales: available on 10547-07-31, 200,000 days too late'
 
 # 300 sources, each with its own weeks and releases. Only the totals that aren't lagged are leaks.
 awk 'BEGIN {
@@ -50,12 +45,10 @@ awk 'BEGIN {
     printf "c%d = shift(monthly_total(weekly_total(s%d, ending Sunday)), %d)\ninput c%d\n", i, i, i % 3 * 100, i
   }
 }' > weeks
-code=0
-"$PROGRAM" check weeks > out || code=$?
-[ "$code" = 1 ]
-grep -qxF '100 leaks in 300 inputs.' out
-"$PROGRAM" dates weeks --on 2027-03-01 > out
-grep -qxF 'c0: available on 2027-05-01, 61 days too late' out
+expect_exit 1 check weeks
+expect_line '100 leaks in 300 inputs.'
+expect_exit 0 dates weeks --on 2027-03-01
+expect_line 'c0: available on 2027-05-01, 61 days too late'
 
 # 1,000 stores, each with its own late source, that all divide by the same year of monthly totals.
 awk 'BEGIN {
@@ -66,11 +59,9 @@ awk 'BEGIN {
   print "year = 0" year
   for (i = 0; i < 1000; i++) printf "c%d = shift(s%d, 7) / year\ninput c%d\n", i, i, i
 }' > stores
-code=0
-"$PROGRAM" check stores > out || code=$?
-[ "$code" = 1 ]
-[ "$(grep -c 'Or lag one source' out)" = 1000 ]
-grep -qxF '      Or lag one source: put shift(s999, 5) in place of s999' out
+expect_exit 1 check stores
+expect_count 1000 'Or lag one source'
+expect_line '      Or lag one source: put shift(s999, 5) in place of s999'
 
 # 1,000 monthly totals of one source, whose other source is only just in time on every day.
 awk 'BEGIN {
@@ -78,15 +69,11 @@ awk 'BEGIN {
   for (i = 0; i < 1000; i++)
     printf "c%d = shift_months(monthly_total(shift(sales, %d)), 1) * shift(price, 1)\ninput c%d\n", i, i % 10, i
 }' > totals
-code=0
-"$PROGRAM" check totals > out || code=$?
-[ "$code" = 1 ]
-[ "$(grep -c 'Or lag one source' out)" = 1000 ]
-[ "$(grep -cF 'put shift(sales, 10) in place of sales' out)" = 100 ]
+expect_exit 1 check totals
+expect_count 1000 'Or lag one source'
+expect_count 100 'put shift(sales, 10) in place of sales'
 
 # The 2^2000 ways down to a source again, now with a second source.
 { cat deep; printf 'source plan known in advance\nx = c2000 * plan\ninput x\n'; } > deeper
-code=0
-"$PROGRAM" check deeper > out || code=$?
-[ "$code" = 1 ]
-grep -qF 'put shift(c0, 2000) in place of c0' out
+expect_exit 1 check deeper
+expect_text 'put shift(c0, 2000) in place of c0'

@@ -1,35 +1,20 @@
 #!/bin/sh
-# Tests the output and exit codes of the built program, $PROGRAM. It runs in an empty folder.
+# Tests the output and exit codes of the built program.
 set -eu
-
-# Runs a command, saves what it prints in the files out and err, and checks its exit code.
-expect_exit() {
-  expected_code=$1
-  shift
-  code=0
-  "$@" > out 2> err || code=$?
-  if [ "$code" != "$expected_code" ]; then
-    echo "$*: expected exit code $expected_code, but got $code: $(cat err)"
-    exit 1
-  fi
-}
-
-expect_text() {
-  grep -qF -- "$2" "$1" || { echo "expected '$2' in $1, but got: $(cat "$1")"; exit 1; }
-}
+. "$(dirname "$0")/helpers.sh"
 
 printf 'forecast 7 days ahead\nsource sales delay 2 days\n' > start
 
 { cat start; printf 'past = shift(sales, 9)\ninput past\n'; } > safe
-expect_exit 0 "$PROGRAM" check safe
-expect_text out '0 leaks in 1 input.'
+expect_exit 0 check safe
+expect_text '0 leaks in 1 input.'
 
 { cat start; printf 'past = shift(sales, 8)\ninput past\n'; } > leaky
-expect_exit 1 "$PROGRAM" check leaky
-expect_text out 'shift(past, 1)'
+expect_exit 1 check leaky
+expect_text 'shift(past, 1)'
 
-expect_exit 2 "$PROGRAM" check missing
-expect_text err 'no such file or folder'
+expect_exit 2 check missing
+expect_error 'no such file or folder'
 
-expect_exit 0 "$PROGRAM" --help
-expect_text out usage
+expect_exit 0 --help
+expect_text usage

@@ -1,25 +1,7 @@
 #!/bin/sh
 # Tests that the built program, $PROGRAM, checks large files in seconds.
 set -eu
-status=0
-
-complain() {
-  echo "$file: $1"
-  status=1
-}
-
-# Takes a file, a limit in seconds and the exit code to expect, and saves the report in out. The
-# limit is on processor time, which a busy machine doesn't add to.
-check_within() {
-  file=$1
-  code=0
-  (ulimit -t "$2"; exec "$PROGRAM" check "$file" > out) || code=$?
-  [ "$code" = "$3" ] || complain "expected exit code $3 within $2 seconds, but got $code"
-}
-
-expect_lines() {
-  [ "$(grep -c -- "$2" out)" = "$1" ] || complain "expected $1 lines with '$2'"
-}
+. "$(dirname "$0")/helpers.sh"
 
 # 1,000 stores, each with the average of a term, in which X stands for the store and K for each of
 # a sequence of numbers. Every 200th store has the delay that's given.
@@ -40,11 +22,11 @@ averages() {
 # Checks those averages when they all pass, and when five of the stores are late.
 check_averages() {
   averages "$2" "$3" 2 > "$1"
-  check_within "$1" 15 0
-  expect_lines 1000 '^ok'
+  expect_exit_within 15 0 check "$1"
+  expect_count 1000 '^ok'
   averages "$2" "$3" 40 > "$1_late"
-  check_within "$1_late" 15 1
-  expect_lines 995 '^ok'
+  expect_exit_within 15 1 check "$1_late"
+  expect_count 995 '^ok'
 }
 
 check_averages three_years 'shift_months(monthly_total(X), K)' '2 37'
@@ -61,8 +43,8 @@ check_chain() {
     print "base = " substr(base, 4)
     for (i = 0; i < 1000; i++) print "c" i " = shift(s" i ", 7) / base\ninput c" i
   }' > "$1"
-  check_within "$1" 15 1
-  expect_lines 1000 'Or lag one source: put shift(\(s[0-9]*\), 2) in place of \1$'
+  expect_exit_within 15 1 check "$1"
+  expect_count 1000 'Or lag one source: put shift(\(s[0-9]*\), 2) in place of \1$'
 }
 
 check_chain windows '"rolling_mean(s" i ", " 28 + i ")"'
@@ -77,11 +59,11 @@ catalog() {
 }
 
 { catalog; printf 'forecast 7 days ahead\ninput u0\n'; } > one_input
-check_within one_input 3 1
-expect_lines 1 'put shift(sales, 9) in place of sales'
-expect_lines 1 '^Not checked, since no input uses them: u1, u2, .*, u9999$'
-"$PROGRAM" dates one_input --on 2027-03-01 > out
-expect_lines 10000 '^u[0-9]*: available on'
+expect_exit_within 3 1 check one_input
+expect_count 1 'put shift(sales, 9) in place of sales'
+expect_count 1 '^Not checked, since no input uses them: u1, u2, .*, u9999$'
+expect_exit 0 dates one_input --on 2027-03-01
+expect_count 10000 '^u[0-9]*: available on'
 
 # However a formula is written, neither copying it for each store nor leaving columns unused may
 # multiply the time. Here the price is only just in time, so no forecast day can be skipped.
@@ -91,9 +73,9 @@ check_copies() {
     echo 'source price delay 1 day'
     averages "$2" '2 37' 90 | sed '/^c/s/$/ * shift(price, 8)/'
   } > "$1"
-  check_within "$1" 15 1
-  expect_lines 995 '^ok'
-  expect_lines 5 'Or lag one source'
+  expect_exit_within 15 1 check "$1"
+  expect_count 995 '^ok'
+  expect_count 5 'Or lag one source'
 }
 
 check_copies shifts_inside 'shift_months(monthly_total(shift(X, K)), 2)'
@@ -105,5 +87,3 @@ check_copies peaks 'rolling_max(shift(X, 9), K)'
 # Nor may differences between stores that don't change when anything is available.
 check_chain shifted_windows '"rolling_mean(shift(s" i ", " i % 30 "), " 28 + i % 13 ")"'
 check_chain nested_windows '"rolling_max(month_to_date_sum(rolling_sum(s" i ", " 1 + i ")), 7) * " i'
-
-exit $status
