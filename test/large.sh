@@ -1,5 +1,6 @@
 #!/bin/sh
-# Runs large files through the built program, $PROGRAM.
+# Tests the built program's answers for files that are very wide, very deep or far in the future.
+# It sets no time limits. Those, and all of the chains of stores, are in speed.sh.
 set -eu
 . "$(dirname "$0")/helpers.sh"
 
@@ -22,6 +23,11 @@ awk 'BEGIN {
 }' > deep
 expect_exit 1 check deep
 expect_text 'shift(c2000, 2000)'
+
+# The same, with a second source.
+{ cat deep; printf 'source plan known in advance\nx = c2000 * plan\ninput x\n'; } > deeper
+expect_exit 1 check deeper
+expect_text 'put shift(c0, 2000) in place of c0'
 
 # The largest numbers, on the last date that can be asked for.
 cat > far <<'END'
@@ -50,19 +56,6 @@ expect_line '100 leaks in 300 inputs.'
 expect_exit 0 dates weeks --on 2027-03-01
 expect_line 'c0: available on 2027-05-01, 61 days too late'
 
-# 1,000 stores, each with its own late source, that all divide by the same year of monthly totals.
-awk 'BEGIN {
-  print "forecast 7 days ahead"
-  for (i = 0; i < 1000; i++) { printf "source s%d delay %d days\n", i, i % 5 + 1; sum = sum " + s" i }
-  print "total = 0" sum
-  for (i = 2; i < 14; i++) year = year " + shift_months(monthly_total(total), " i ")"
-  print "year = 0" year
-  for (i = 0; i < 1000; i++) printf "c%d = shift(s%d, 7) / year\ninput c%d\n", i, i, i
-}' > stores
-expect_exit 1 check stores
-expect_count 1000 'Or lag one source'
-expect_line '      Or lag one source: put shift(s999, 5) in place of s999'
-
 # 1,000 monthly totals of one source, whose other source is only just in time on every day.
 awk 'BEGIN {
   print "forecast 0 days ahead\nsource sales delay 20 days\nsource price delay 1 day"
@@ -72,8 +65,3 @@ awk 'BEGIN {
 expect_exit 1 check totals
 expect_count 1000 'Or lag one source'
 expect_count 100 'put shift(sales, 10) in place of sales'
-
-# The 2^2000 ways down to a source again, now with a second source.
-{ cat deep; printf 'source plan known in advance\nx = c2000 * plan\ninput x\n'; } > deeper
-expect_exit 1 check deeper
-expect_text 'put shift(c0, 2000) in place of c0'

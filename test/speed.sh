@@ -1,61 +1,32 @@
 #!/bin/sh
-# Tests that the built program, $PROGRAM, checks large files in seconds.
+# Tests that the built program checks a chain of 1,000 stores, or one input of a large catalog, in
+# seconds. Every check here has a time limit. Other large files are in large.sh.
 set -eu
 . "$(dirname "$0")/helpers.sh"
 
-# 1,000 stores, each with the average of a term, in which X stands for the store and K for each of
-# a sequence of numbers. Every 200th store has the delay that's given.
-averages() {
-  awk -v term="$1" -v numbers="$(seq -s ' ' $2)" -v delay="$3" 'BEGIN {
-    print "forecast 7 days ahead"
-    count = split(numbers, ks)
-    for (at = 1; at <= count; at++) { part = term; gsub("K", ks[at], part); sum = sum " + " part }
-    for (i = 0; i < 1000; i++) {
-      own = substr(sum, 4)
-      gsub("X", "s" i, own)
-      print "source s" i " delay " (i % 200 ? 2 : delay) " days"
-      print "c" i " = (" own ") / " count "\ninput c" i
-    }
-  }'
+stores=$(seq 0 999)
+chain_seconds=15
+
+# Takes a list of numbers and a command. Prints what the command does for each, joined by " + ".
+sum_over() {
+  numbers=$1
+  shift
+  plus=''
+  for number in $numbers; do
+    printf %s "$plus"
+    "$@" "$number"
+    plus=' + '
+  done
 }
-
-# Checks those averages when they all pass, and when five of the stores are late.
-check_averages() {
-  averages "$2" "$3" 2 > "$1"
-  expect_exit_within 15 0 check "$1"
-  expect_count 1000 '^ok'
-  averages "$2" "$3" 40 > "$1_late"
-  expect_exit_within 15 1 check "$1_late"
-  expect_count 995 '^ok'
-}
-
-check_averages three_years 'shift_months(monthly_total(X), K)' '2 37'
-check_averages one_year 'shift_months(monthly_total(X), K)' '2 13'
-check_averages weekdays 'shift(X, K)' '14 7 371'
-
-# 1,000 late stores, each divided by three years of a total that has a term for every store.
-check_chain() {
-  awk 'BEGIN {
-    print "forecast 7 days ahead"
-    for (i = 0; i < 1000; i++) { print "source s" i " delay 2 days"; sum = sum " + " '"$2"' }
-    print "total = " substr(sum, 4)
-    for (k = 2; k <= 37; k++) base = base " + shift_months(monthly_total(total), " k ")"
-    print "base = " substr(base, 4)
-    for (i = 0; i < 1000; i++) print "c" i " = shift(s" i ", 7) / base\ninput c" i
-  }' > "$1"
-  expect_exit_within 15 1 check "$1"
-  expect_count 1000 'Or lag one source: put shift(\(s[0-9]*\), 2) in place of \1$'
-}
-
-check_chain windows '"rolling_mean(s" i ", " 28 + i ")"'
 
 # 10,000 columns, none of which is an input yet.
 catalog() {
-  awk 'BEGIN {
-    print "source sales delay 2 days\nsource p known in advance"
-    for (i = 0; i < 10000; i++)
-      printf "u%d = p * rolling_mean(shift(sales, %d), 28) / shift_months(monthly_total(sales), %d)\n", i, i % 9, 2 + i % 10
-  }'
+  echo 'source sales delay 2 days'
+  echo 'source p known in advance'
+  for column in $(seq 0 9999); do
+    recent="rolling_mean(shift(sales, $((column % 9))), 28)"
+    echo "u$column = p * $recent / shift_months(monthly_total(sales), $((2 + column % 10)))"
+  done
 }
 
 { catalog; printf 'forecast 7 days ahead\ninput u0\n'; } > one_input
@@ -65,25 +36,105 @@ expect_count 1 '^Not checked, since no input uses them: u1, u2, .*, u9999$'
 expect_exit 0 dates one_input --on 2027-03-01
 expect_count 10000 '^u[0-9]*: available on'
 
+# Stores that each average a term over some lags. A term is a function of a store's source and a lag.
+# Every 200th store has the delay that's given, and each formula ends with the ending, if any.
+averages() {
+  term=$1 lags=$2 odd_delay=$3 ending=${4-}
+  lag_count=$(echo "$lags" | wc -w)
+  echo 'forecast 7 days ahead'
+  for store in $stores; do
+    echo "source s$store delay $((store % 200 ? 2 : odd_delay)) days"
+    printf 'c%d = (' "$store"
+    sum_over "$lags" "$term" "s$store"
+    echo ") / $lag_count$ending"
+    echo "input c$store"
+  done
+}
+
+# Takes a file's name, a term and its lags. Checks the averages when they all pass, and when five of
+# the stores are late.
+check_averages() {
+  averages "$2" "$3" 2 > "$1"
+  expect_exit_within $chain_seconds 0 check "$1"
+  expect_count 1000 '^ok'
+  averages "$2" "$3" 40 > "$1_late"
+  expect_exit_within $chain_seconds 1 check "$1_late"
+  expect_count 995 '^ok'
+}
+
+past_month() { printf %s "shift_months(monthly_total($1), $2)"; }
+past_day() { printf %s "shift($1, $2)"; }
+
+check_averages three_years past_month "$(seq 2 37)"
+check_averages one_year past_month "$(seq 2 13)"
+check_averages weekdays past_day "$(seq 14 7 371)"
+
 # However a formula is written, neither copying it for each store nor leaving columns unused may
 # multiply the time. Here the price is only just in time, so no forecast day can be skipped.
 check_copies() {
   {
     catalog
     echo 'source price delay 1 day'
-    averages "$2" '2 37' 90 | sed '/^c/s/$/ * shift(price, 8)/'
+    averages "$1" "$2" 90 ' * shift(price, 8)'
   } > "$1"
-  expect_exit_within 15 1 check "$1"
+  expect_exit_within $chain_seconds 1 check "$1"
   expect_count 995 '^ok'
   expect_count 5 'Or lag one source'
 }
 
-check_copies shifts_inside 'shift_months(monthly_total(shift(X, K)), 2)'
-check_copies weights 'shift_months(month_to_date_mean(X), K) * K'
-check_copies weeks 'weekly_total(shift_months(X * p, K), ending Sunday)'
-check_copies shares 'shift(centered_mean(X, 5), 1K) / shift(sales, 1K)'
-check_copies peaks 'rolling_max(shift(X, 9), K)'
+shifts_inside() { printf %s "shift_months(monthly_total(shift($1, $2)), 2)"; }
+weights() { printf %s "shift_months(month_to_date_mean($1), $2) * $2"; }
+weeks() { printf %s "weekly_total(shift_months($1 * p, $2), ending Sunday)"; }
+shares() { printf %s "shift(centered_mean($1, 5), $2) / shift(sales, $2)"; }
+peaks() { printf %s "rolling_max(shift($1, 9), $2)"; }
 
-# Nor may differences between stores that don't change when anything is available.
-check_chain shifted_windows '"rolling_mean(shift(s" i ", " i % 30 "), " 28 + i % 13 ")"'
-check_chain nested_windows '"rolling_max(month_to_date_sum(rolling_sum(s" i ", " 1 + i ")), 7) * " i'
+check_copies shifts_inside "$(seq 2 37)"
+check_copies weights "$(seq 2 37)"
+check_copies weeks "$(seq 2 37)"
+check_copies shares "$(seq 12 19; seq 110 137)"  # With a lag under 11, every store would leak.
+check_copies peaks "$(seq 2 37)"
+
+# An input for each store, which leaks, and is divided by the column that's given.
+late_inputs_over() {
+  for store in $stores; do
+    echo "c$store = shift(s$store, 7) / $1"
+    echo "input c$store"
+  done
+}
+
+# Stores that are all late, each divided by three years of one total. That has a term for every
+# store, which is a function of the store's number.
+shared_total() {
+  echo 'forecast 7 days ahead'
+  for store in $stores; do echo "source s$store delay 2 days"; done
+  echo "total = $(sum_over "$stores" "$1")"
+  echo "base = $(sum_over "$(seq 2 37)" past_month total)"
+  late_inputs_over base
+}
+
+# Differences between stores mustn't multiply the time, if they make nothing come out later.
+check_shared_total() {
+  shared_total "$1" > "$1"
+  expect_exit_within $chain_seconds 1 check "$1"
+  expect_count 1000 'Or lag one source: put shift(\(s[0-9]*\), 2) in place of \1$'
+}
+
+windows() { printf %s "rolling_mean(s$1, $((28 + $1)))"; }
+shifted_windows() { printf %s "rolling_mean(shift(s$1, $(($1 % 30))), $((28 + $1 % 13)))"; }
+nested_windows() { printf %s "rolling_max(month_to_date_sum(rolling_sum(s$1, $((1 + $1)))), 7) * $1"; }
+
+check_shared_total windows
+check_shared_total shifted_windows
+check_shared_total nested_windows
+
+# Stores with five different delays share a total too, and each gets the lag for its own.
+{
+  echo 'forecast 7 days ahead'
+  for store in $stores; do echo "source s$store delay $((store % 5 + 1)) days"; done
+  echo "total = 0 + $(sum_over "$stores" printf 's%d')"
+  echo "year = 0 + $(sum_over "$(seq 2 13)" past_month total)"
+  late_inputs_over year
+} > delays
+expect_exit_within $chain_seconds 1 check delays
+expect_count 1000 'Or lag one source'
+expect_line '      Or lag one source: put shift(s999, 5) in place of s999'
