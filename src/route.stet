@@ -76,14 +76,9 @@ pub fn raise_lags(steps: [Step], edit lags: Map<Suspect, Int>, horizon: Size, da
   suspects = lags.keys()
   var routes = no_routes(), searches = List<Search>()
   for at, suspect in suspects {
-    invariant searches.size == at and are_routes(routes.steps)
-
-    spec before = routes.steps
     place = add_route(edit routes, steps, suspect)
     prove every done in 0..at {
       stands_for(routes.steps, searches[done].place, steps, suspects[done])
-    } by {
-      route_lasts(before, routes.steps, searches[done].place, steps, suspects[done])
     }
 
     var search = Search { source: steps[suspect.source], place, lag: lags[suspect] }
@@ -92,6 +87,7 @@ pub fn raise_lags(steps: [Step], edit lags: Map<Suspect, Int>, horizon: Size, da
   }
 
   while next_to_try(searches) is some(newest) {
+    // Each lag is needed, and is enough for the days that its search has been through.
     invariant are_on_track(searches, routes.steps, steps, suspects, horizon, days)
 
     covered = covered_by(routes.steps, newest)

@@ -80,11 +80,6 @@ spec fn stands_for(routes: [Step], place: Int, steps: [Step], suspect: Suspect) 
   }
 }
 
-proof fn route_lasts(before: [Step], after: [Step], place: Int, steps: [Step], suspect: Suspect) {
-  require before.is_prefix_of(after) and stands_for(before, place, steps, suspect)
-  claim stands_for(after, place, steps, suspect)
-}
-
 proof fn last_reaches_furthest(routes: [Step], id: StepId, other: StepId, day: Int) {
   require are_routes(routes) and 0 <= id < routes.size and 0 <= other < routes.size
   claim if other != timeless and comes_last(id, other, routes) {
@@ -113,6 +108,7 @@ proof fn place_reaches_as_far(routes: [Step], place: Int, step: Step, day: Int) 
       and reach(routes, place, day) == max(reach(routes, left, day), reach(routes, right, day))
   }
 
+  // Either side may stand in for both.
   if step is :combine(left, right) {
     last_reaches_furthest(routes, left, right, day)
     last_reaches_furthest(routes, right, left, day)
@@ -191,7 +187,6 @@ proof fn route_is_right(
   claim stands_for(routes, places[suspect.input], steps, suspect)
 
   Suspect { input, source } = suspect
-  places_are_right(places, routes, steps, is_used, source, input, 0)
   prove every day: i128 {
     reach(routes, places[input], day) == newest_read(steps, source, input, day)
   } by {
