@@ -70,8 +70,9 @@ pub fn known_on(steps: [Step], today: Day) -> List<Known> {
   known
 }
 
-// What's known of one step, given what's known of those before it.
-pub fn known_of(step: Step, earlier: [Known], today: Day) -> Known {
+// What's known of one step, given what's known of those before it. It's inline because it runs for
+// every step on every forecast day.
+pub inline fn known_of(step: Step, earlier: [Known], today: Day) -> Known {
   match step {
     :constant => :every_day
     :source(publication) => published_by(publication, today)
