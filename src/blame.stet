@@ -3,7 +3,6 @@
 part proofs/blame
 
 import ./calendar { Day }
-import ./ingredients
 import ./step {
   Step, StepId, are_sound, is_made_before, is_made_from, last_read, older_needs_less,
   own_wait_is_over,

@@ -3,7 +3,6 @@ import ./calendar { Day }
 import ./ingredients { Trace }
 import ./schedule { Schedule }
 import ./step { Publication, Step, StepId, are_sound, used_by }
-import ./timing
 import ./words { Count }
 
 // A source or a derived column. It owns the steps from `first_step` to `step`, which is its value.

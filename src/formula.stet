@@ -3,7 +3,6 @@ import scan { Scanner }
 import ./calendar { Weekday }
 import ./definitions { Column }
 import ./step { Span, Step, StepId, are_sound, depends_on }
-import ./timing
 import ./words
 
 type Function =

@@ -1,6 +1,6 @@
 // Searches all of the forecast days for the lag that a source needs. A lag mends an input if
-// nothing else is ever late, which `blame` finds out, and if it's long enough, which `route` sees
-// to.
+// nothing else is ever late, which `blame` finds out, and if it's long enough. `route` works out
+// how long that is.
 part proofs/lag_search
 
 import ./blame { Suspect, exists_without }

@@ -1,10 +1,9 @@
 // When values exist if one of the sources is lagged.
-import ./ingredients
 import ./step {
   Step, are_sound, first_read, is_made_from, last_read, older_needs_less, own_wait_is_over,
 }
 import ./timing { exists }
-import ./calendar
+import ./calendar { Day }
 
 // Whether a step's value for `day` exists on `today`, once `shift(source, lag)` has been put in
 // place of every use of `source`.
@@ -34,7 +33,7 @@ pub spec fn mends(
   lag: Int,
   input: Int,
   horizon: Int,
-  days: [calendar.Day],
+  days: [Day],
 ) -> Bool {
   every today in days {
     exists_if_lagged(steps, source, lag, input, today + horizon, today)

@@ -2,10 +2,8 @@
 // each of 146,097 days, so it goes over an outline of them, and not over the whole file.
 part proofs/outline
 
-import ./blame
 import ./calendar { Day }
 import ./draft { Draft, comes_last, is_at, is_placed, last_reads_newer, moved, timeless }
-import ./ingredients
 import ./lagged { exists_if_lagged }
 import ./step {
   Step, StepId, are_sound, depends_on, has_ingredients, is_made_from, last_read, used_by,

@@ -8,7 +8,6 @@ part proofs/route
 
 import ./blame { Suspect }
 import ./calendar { Day }
-import ./ingredients
 import ./draft { Draft, comes_last, is_at, is_placed, last_reads_newer, moved, timeless }
 import ./step {
   Step, StepId, are_sound, depends_on, has_ingredients, is_made_before, is_made_from, is_published,

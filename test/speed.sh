@@ -36,8 +36,8 @@ expect_count 1 '^Not checked, since no input uses them: u1, u2, .*, u9999$'
 expect_exit 0 dates one_input --on 2027-03-01
 expect_count 10000 '^u[0-9]*: available on'
 
-# Stores that each average a term over some lags. A term is a function of a store's source and a lag.
-# Every 200th store has the delay that's given, and each formula ends with the ending, if any.
+# Stores that each average a term over some lags. A term is a function of a store's source and a
+# lag. Every 200th store has the delay that's given. A fourth argument is added to each formula.
 averages() {
   term=$1 lags=$2 odd_delay=$3 ending=${4-}
   lag_count=$(echo "$lags" | wc -w)
@@ -121,7 +121,9 @@ check_shared_total() {
 
 windows() { printf %s "rolling_mean(s$1, $((28 + $1)))"; }
 shifted_windows() { printf %s "rolling_mean(shift(s$1, $(($1 % 30))), $((28 + $1 % 13)))"; }
-nested_windows() { printf %s "rolling_max(month_to_date_sum(rolling_sum(s$1, $((1 + $1)))), 7) * $1"; }
+nested_windows() {
+  printf %s "rolling_max(month_to_date_sum(rolling_sum(s$1, $((1 + $1)))), 7) * $1"
+}
 
 check_shared_total windows
 check_shared_total shifted_windows
