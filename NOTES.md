@@ -22,8 +22,6 @@
 - Only a file's first mistake is reported.
 - A line ends with LF or CR LF. Any other kind of line break inside it is refused, even in a comment.
 - No word is reserved.
-- A number of days or months is at most 100,000, so a larger lag has to be written as several shifts. A
-  formula nests at most 200 deep, counting the formula itself.
 - `released` is refused without a schedule, or twice.
 - The message for a week without `ending` and a weekday shows how to write it.
 - A weekday that's listed twice in a schedule counts once. An unknown weekday is refused, and so is a

@@ -1,18 +1,14 @@
 # hindsight
 
-Finds the inputs of a forecast that use information which wasn't there on the day of the forecast. It
-shows how each leak comes about, and the smallest extra lag that removes it. It reads definitions
-only, and needs none of your data.
+A forecast can look brilliant in trials because one of its inputs secretly includes next week's sales.
+`hindsight` finds such *leaks*: inputs that use information which wasn't there on the day that the
+forecast was made. It shows how each leak comes about, and gives the smallest extra lag that removes it.
+You describe your sources and columns in a text file, and it needs none of your data.
 
-    stet build -o tmp/hindsight
-    tmp/hindsight check examples/furniture.txt                  # every forecast day
-    tmp/hindsight check examples/furniture.txt --on 2027-03-01  # just one
-    tmp/hindsight dates examples/furniture.txt --on 2027-03-01  # what every column draws on, and when it exists
+## Checking a forecast
 
-`check` exits with 0 if nothing leaks and with 1 if something does. Either command exits with 2 if it
-can't give an answer, as when the file has a mistake, or `--on` is given more than once.
-
-## An example
+The file examples/trend.txt describes a forecast that's made each day, for a week later. It reads two
+inputs: a smoothed trend of sales, and the planned promotions.
 
     forecast 7 days ahead
     source sales delay 2 days
@@ -21,7 +17,12 @@ can't give an answer, as when the file has a mistake, or `--on` is given more th
     trend = shift(smooth, 9)
     input trend, promotions
 
-For that file, `check` prints:
+From this folder, build the program and check that file:
+
+    stet build -o tmp/hindsight
+    tmp/hindsight check examples/trend.txt
+
+It prints:
 
     ok    promotions
 
@@ -38,8 +39,42 @@ For that file, `check` prints:
 
     1 leak in 2 inputs.
 
-The day that's shown is one that needs all of the lag. With months, the lag can differ from the wait:
-a total that's one day late may take a week's shift to reach the month before.
+The lines that lead from `trend` down to `sales` are the leak's *derivation*. They follow one forecast
+from the input, through each column that's late, to the figures that it has to wait for.
+
+The extra lag is in days, and is the largest that any forecast day needs. The derivation is for the
+*worst day*, which is the first that needs all of that lag. With months, the lag can differ from the
+wait: a total that's one day late may take a week's shift to reach the month before.
+
+`check` tries every day on which a forecast is made. To try just one, add `--on 2027-03-01`.
+
+`check` exits with 0 if nothing leaks, and with 1 if something does. Both it and `dates` exit with 2 if
+they can't give an answer, as when the file has a mistake, or `--on` is given more than once.
+
+### Seeing which dates a column uses
+
+For the forecast that's made on one day, `dates` lists the dates that every column draws on, and the
+day on which its value exists:
+
+    tmp/hindsight dates examples/trend.txt --on 2027-03-01
+
+It prints:
+
+    The forecast made on 2027-03-01 is for 2027-03-08.
+
+    sales: available on 2027-03-10, 9 days too late
+      sales for 2027-03-08
+
+    promotions: known in advance
+      promotions for 2027-03-08
+
+    smooth: available on 2027-03-17, 16 days too late
+      sales for 2027-03-01 to 2027-03-15
+
+    trend: available on 2027-03-08, 7 days too late
+      sales for 2027-02-20 to 2027-03-06
+
+examples/furniture.txt is a longer file to try both commands on.
 
 ### Lagging only the late source
 
@@ -56,6 +91,11 @@ That means every use of `sales` that goes into this input, also through other co
 The number is the smallest lag of that source that removes the leak. Inside a total or a `shift_months`,
 it can be more or less than the input's. The line is left out if no lag of that source is enough: when
 a monthly total's own month is still open, or another source is late on some other forecast day.
+
+**Lagging one source can change what an input means,** so look at the formula before you take that
+suggestion. With `sales` lagged by 2 days, `shift(sales - plan, 7)` takes Wednesday's plan from Monday's
+sales. A monthly total stops covering a calendar month: with `sales` lagged by 9 days, February's total
+runs from January 23 to February 19. Where that matters, shift the whole input instead.
 
 ## Writing definitions
 
@@ -84,6 +124,10 @@ your rows are dated by the day that the forecast is made, write `forecast 0 days
 | `NAME = FORMULA` | A derived column |
 | `input trend, promotions` | The columns that the forecast reads, which are the ones that are checked. It can be repeated |
 
+What's published on the day of a forecast can be used that day. So **`delay 0 days` lets a forecast read
+its own day's figure.** If that figure arrives after the day's forecast is made, as at the close of
+business, write `delay 1 day`.
+
 Any source but one that's `known in advance` can end with `released` and a schedule, written as on the
 forecast line: `every Monday, Thursday`, `on day 20 of each month` or `every day`. A value can then be
 used from the first release day on or after the day that it would otherwise be available.
@@ -104,31 +148,35 @@ Formulas can be nested, and can hold numbers and parentheses. In a function's na
 can be any of `total sum mean average median min max std count`.
 
 Weekdays can be in upper or lower case. Any weekday can end a week, and there's no default, so `ending`
-is always needed. What's published on the day of a forecast can be used that day.
+is always needed.
 
 ### Weeks and releases
 
-Here sales are loaded every Tuesday, up to the Sunday before, as in examples/weekly.txt:
+In examples/weekly.txt, sales are loaded every Tuesday, up to the Sunday before:
 
+    # Sofa demand, forecast each Thursday from data that's loaded once a week.
     forecast 7 days ahead every Thursday
+
     source sales delay 2 days released every Tuesday
     source footfall weekly ending Saturday delay 3 days
     source promotions known in advance
-    fresh = shift(sales, 9)
-    visits = shift(footfall, 14)
+
+    fresh      = shift(sales, 9)
+    visits     = shift(footfall, 14)
     promo_days = weekly_total(promotions, ending Sunday)
+
     input fresh, visits, promo_days
 
-`fresh` needs this Tuesday's sales, which only come with next Tuesday's load:
+`check` finds that `fresh` needs this Tuesday's sales, which only come with next Tuesday's load:
 
     ok    visits
     ok    promo_days
 
     LEAK  fresh, on every forecast day
           The forecast made on 2027-01-07 for 2027-01-14 can't have it until 2027-01-12:
-            line 5: fresh = shift(sales, 9)
+            line 8: fresh = shift(sales, 9)
               needed for 2027-01-14
-            line 2: source sales delay 2 days released every Tuesday
+            line 4: source sales delay 2 days released every Tuesday
               needed for 2027-01-05
               but that isn't all published until 2027-01-12
           Smallest extra lag: 2 days, as in shift(fresh, 2)
@@ -140,7 +188,9 @@ that runs into the next month.
 
 ### A monthly total waits for its month
 
-It waits for its own month to close, even over planned or lagged figures. There are two ways round:
+It waits for its own month to close, even over planned or lagged figures, and otherwise only for the
+figures that it uses. So with sales delayed 4 days, March's `monthly_total(shift(sales, 4))` exists on
+March 31. There are two ways round the wait:
 
 | For | This waits for the month to close | So write |
 |-|-|-|
@@ -149,69 +199,86 @@ It waits for its own month to close, even over planned or lagged figures. There 
 
 ## How far to trust it
 
-**Proved,** for the definitions as they were read. With `--on`, "every forecast day" means just the day
-that you give, so an input that passes, or takes a suggested lag, may still leak on other days.
-- An input that passes has every ingredient available on every forecast day, in any year, for the day
-  that's forecast and for any nearer one.
-- An input is only found to leak if there's a forecast day on which it isn't available.
-- An input's extra lag removes its leak on every forecast day, and one day less doesn't. The days that
-  leak are counted exactly. The day that's picked as the worst is the first that needs all of the lag.
-- A lag that's suggested for one source also removes the leak on every forecast day, and one day less
-  doesn't. That source is never known in advance, and the input draws on it.
-- A leak's paragraph ends with that suggestion just when the input has several sources, only one of them
-  is late on the worst day, and some lag of that one removes the leak.
-- `check` prints each input once, as `ok` or as `LEAK` with its own lag. A run that prints its whole
-  report exits with 1 if there's a leak, and with 0 if there's none.
-- Nothing counts as available until each figure that it draws on is published, and each month that it
-  totals has closed. So a monthly total waits for its month's end plus the delay of each source in it,
-  through any arithmetic, renaming or window. A source that's lagged inside the total is waited for
-  only on the dates that are used.
-- A figure is only published once its day, week or month has ended, its delay has passed, and a release
-  day has then come. For a source that's `known N days ahead`, those days count backward. Giving sources
-  release days never makes anything available sooner, and `released every day` adds no wait.
-- The dates that are worked out for a column are exactly the ones that it draws on. A weekly or monthly
-  source's figure counts as its whole week or month.
-- `dates` lists every column. A column exists from its "available on" day and not before, and is
-  called too late just when `check --on` would call it a leak.
-- The columns that are picked for a derivation are just those that the input needs and that are late.
-- Months have their Gregorian lengths, leap years included.
+What's proved holds for every file, on every run that finishes. The proofs don't rule out a crash. What's
+only tested has been tried on many files, but could be wrong for another.
 
-**Proved of reading a file:**
-- Nothing in a file that's accepted refers to something missing, or to itself. It has an input.
-- Once a name has been read in a formula, it counts toward that column. So does each shift, window and
-  total, once it's been recorded.
+Nothing checks that your definitions match the code that really builds your columns.
+
+### What's proved
+
+These hold for your definitions as the program has read them. With `--on`, "every forecast day" means
+just the day that you give, so an input that passes, or takes a suggested lag, may still leak on other days.
+
+You can rely on a verdict:
+- An input that passes uses nothing that's late, on any forecast day in any year. That holds for the
+  day that's forecast, and for any nearer one.
+- An input is only called a leak if it really is late on some forecast day. Those days are counted exactly.
+- `check` lists each input once, as `ok` or as `LEAK` with its own lag. Once it has printed its whole
+  report, it exits with 1 if there's a leak, and with 0 if there's none.
+- The worst day is the first that needs all of the lag. The columns that are chosen for a derivation are
+  just those that the input needs and that are late.
+
+You can rely on a suggested lag:
+- It removes the leak on every forecast day, and one day less doesn't. That's so for a whole input's lag,
+  and for one source's.
+- You're never told to lag a source that's known in advance, or one that the input doesn't use.
+- You get "Or lag one source" exactly when the input has several sources, only one of them is late on
+  the worst day, and some lag of that one removes the leak.
+
+Nothing counts as available too soon:
+- A value waits until each figure that it uses is published, and each month that it totals has closed.
+  So a monthly total waits for its month's end plus the delay of each source in it, through any
+  arithmetic, renaming or window. If a source is lagged inside the total, only the dates that are used
+  are waited for.
+- A figure is only published once its day, week or month has ended, its delay has passed, and a release
+  day has then come. For a source that's `known N days ahead`, those days count backward.
+- Giving a source release days never makes anything available sooner, and `released every day` adds no wait.
+
+The dates are right:
+- The dates that are worked out for a column are exactly the ones that it uses. A weekly or monthly
+  figure counts as its whole week or month.
+- `dates` lists every column. A column exists from its "available on" day and not before, and is called
+  too late exactly when `check --on` would call it a leak.
+- Months have their real lengths, leap years included.
+
+Nothing that has been read from your file gets lost:
+- Every line is read, up to its comment. No later line drops or changes a column, an input or the forecast.
+- Each name that's read in a formula counts toward that column. So does each shift, window and total
+  that's been recognized.
 - Each name that's read from an `input` line becomes an input.
 - A schedule keeps each weekday that's read from its list, and gains no others.
-- Every line is read, up to its comment. No column, input or forecast that a line adds is lost or
-  changed by the end of the file.
+- A file is only accepted if it has an input, and no column refers to itself or to something missing.
 
-The proofs are about runs that finish, and don't rule out a crash.
+### What's only tested
 
-**Only tested:**
-- That the text means what the tables above say: finding its lines, words and numbers, what each
-  statement adds, and which shift, window or total is recorded for each function.
-- That a correct file is accepted, and one with a mistake is refused with exit code 2.
-- That a second `--on` is refused.
-- Which dates fall on each weekday, for a forecast, a release or the end of a week.
-- Writing out dates, the sources under each column in `dates`, and how many days late a column is.
-- Writing out a derivation and a share of days. That includes the day that a derivation is shown for,
-  and its "but ..." lines.
-- The columns that are named as not checked, and the report's last line.
+- Your file is understood as the tables above say. That covers finding its lines, words and numbers,
+  what each statement adds, and which shift, window or total each function stands for.
+- A correct file is accepted, and one with a mistake is refused with exit code 2. So is a second `--on`.
+- The right dates fall on each weekday, for a forecast, a release or the end of a week.
+- Dates are printed correctly, and so are the sources under each column in `dates`, and how many days
+  late a column is.
+- A derivation is printed correctly, for the right day and with the right "but ..." lines. So is the
+  share of forecast days that leak.
+- The right columns are named as not checked, and the report's last line has the right counts.
 
-The whole text of both reports is compared with a slow model for one day at a time, on generated files
-with nested formulas, weeks, releases and several inputs. For a schedule's whole 400 years, `check` is
-compared on small generated files with monthly forecasts, on one file with each kind of schedule, and on
-one that mixes weeks, months and releases. A source's suggested shift is also pasted into generated
-files, which then have to pass, and unused columns are mixed into them, which has to change no verdict or lag.
+The tests include a second, slow checker that follows every date one by one. The whole text of both
+reports is compared with its answers for one day at a time, on generated files with nested formulas,
+weeks, releases and several inputs. For a schedule's whole 400 years, `check` is compared on small
+generated files with monthly forecasts, on one file with each kind of schedule, and on one that mixes
+weeks, months and releases. A source's suggested shift is also pasted into generated files, which then
+have to pass, and unused columns are mixed into them, which has to change no verdict or lag.
 
-Nothing checks that the definitions match the code that really builds your columns.
+## Limits
+
+A number of days or months can be at most 100,000, so a larger lag has to be written as several shifts.
+A formula can nest at most 200 deep, counting the formula itself.
 
 ## Speed
 
 `check` tries every forecast day in the calendar's 400-year cycle. It first leaves out what can't change
 an answer: columns that no input uses, how far back windows reach, and all but the newest in a sum of one
 value's shifts. Stores with the same formula, whose sources come out on the same days, are worked out
-once. That's proved to change no verdict or lag. For a daily forecast:
+once. That's proved to change no verdict or lag. These times are for a daily forecast:
 
 | File | About |
 |-|-|
@@ -219,7 +286,7 @@ once. That's proved to change no verdict or lag. For a daily forecast:
 | The same, with a different delay for every store | 2 to 6 seconds |
 | 1,000 stores that divide by three years of one shared total, and each get "Or lag one source" | 2 to 5 seconds |
 | One input from a catalog of 10,000 columns | 0.05 seconds |
-| All 10,000 as inputs, each with a monthly total, a leak and "Or lag one source" | 20 seconds, or 4 with `--on` |
+| All 10,000 as inputs, each with a monthly total, a leak and "Or lag one source" | 15 seconds, or 4 to 7 with `--on` |
 | 3,000 inputs that each total a weekly source with its own release days | 7 seconds |
 
 A long formula that isn't a sum of one value's shifts, such as 52 terms like
