@@ -2,7 +2,7 @@
 import ./calendar { Day }
 import ./ingredients { Trace }
 import ./schedule { Schedule }
-import ./step { Publication, Step, StepId, are_sound, used_by }
+import ./step { Step, StepId, are_sound, used_by }
 import ./words { Count }
 
 // A source or a derived column. It owns the steps from `first_step` to `step`, which is its value.

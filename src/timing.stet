@@ -2,7 +2,7 @@
 part proofs/timing
 
 import ./calendar { Day, Period, end_of, end_of_period, month_with, months_after, start_of_period }
-import ./schedule { Schedule, falls_within }
+import ./schedule
 import ./step { Publication, Step, is_made_from, is_published }
 
 // The spec's rules: whether a step's value for `day` exists on `today`. A derived value exists when
