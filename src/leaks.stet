@@ -51,7 +51,7 @@ pub fn find(steps: [Step], inputs: [StepId], horizon: Size, days: [Day]) -> List
       lag = lag_needed(known[places[at]], today + horizon)
       finding = with_day(findings[at], today, lag)
       proof one_more_day(findings[at], finding, lag, steps, input, horizon, days, done)
-      findings[at] = finding
+      if lag > 0 { findings[at] = finding }  // Most days change nothing.
     }
   }
 
